@@ -1,0 +1,147 @@
+// Reads employment histories, and refuses one that contradicts itself.
+import csv
+import time { Date }
+import ./hours
+import ./policy { WeeklyMinutes }
+
+// One row may hold a whole vacation, but not more hours than a year has.
+pub type VacationMinutes = Int where 1 <= it <= 366 * 24 * 60
+
+// A change takes effect at the start of its day.
+pub type Change =
+  | hired(WeeklyMinutes)
+  | returned
+  | hours(WeeklyMinutes)
+  | leave
+  | vacation(VacationMinutes)
+
+pub data Event { date: Date, change: Change }
+
+pub fn Event.minutes_taken(self) -> Size {
+  if @change is :vacation(minutes) { minutes } else { 0 }
+}
+
+// The events are in date order, and the first is the only hire.
+pub data History { employee: Text, events: List<Event> }
+
+pub table Problem | message: LogLine {
+  no_header       | "the header must name the columns employee, date, event and hours"
+  no_employee     | "the employee is blank"
+  year_zero       | "there is no year 0"
+  bad_week        | "hours must be a working week from 0 to 168:00, such as 40 or 37:30"
+  bad_vacation    | "hours must be the time taken, from 0:01 to 8784:00, such as 8 or 7:30"
+  unwanted_hours  | "hours must be empty for this event"
+  not_hired       | "the employee hasn't been hired by this date"
+  hired_twice     | "the employee has already been hired"
+  two_weeks       | "another row gives different hours from the same date"
+  on_leave        | "the employee is on unpaid leave on this date"
+  not_on_leave    | "the employee wasn't on unpaid leave before this date"
+}
+
+pub data BadRow { line: Size, problem: Problem }
+
+BadRow is Shown {
+  fn text(self) -> LogLine { "line {@line}: {@problem.message}" }
+}
+
+// The events of one day apply in this order, so the order of the file's rows never matters.
+type Kind = hired | returned | hours | leave | vacation
+
+data Row { employee: Text, date: Date, event: Kind, hours: Text }
+Row is csv.Csv
+
+data Entry { line: Size, kind: Kind, event: Event }
+
+// Returns each employee's history, in order of name.
+pub fn parse(text: Str) -> List<History> {
+  var entries = Map<Text, List<Entry>>()
+  var reader = csv.named_reader(text, ',')
+  if not ["employee", "date", "event", "hours"].all(column => reader.names.has(column)) {
+    fail BadRow { line: 1, problem: :no_header }
+  }
+
+  while reader.next() {
+    row = reader.decode<Row>(csv.RecordOptions { trim_cells: true })
+    event = row.to_event() catch problem { fail BadRow { line: reader.line, problem } }
+    entries.get_or_insert(row.employee, [])
+      .push(Entry { line: reader.line, kind: row.event, event })
+  }
+
+  var histories = List<History>()
+  for employee, own in entries { histories.push(History { employee, events: in_order(own) }) }
+  histories.sort_by(history => history.employee[..])
+  histories
+}
+
+fn Row.to_event(self) -> Event {
+  if @employee.is_empty() { fail Problem.no_employee }
+  if @date.year == 0 { fail Problem.year_zero }
+  if @event is :leave | :returned and not @hours.is_empty() { fail Problem.unwanted_hours }
+
+  change: Change = match @event {
+    :hired => :hired(read_week(@hours))
+    :returned => :returned
+    :hours => :hours(read_week(@hours))
+    :leave => :leave
+    :vacation => :vacation(read_vacation(@hours))
+  }
+
+  Event { date: @date, change }
+}
+
+fn read_week(text: Str) -> WeeklyMinutes {
+  minutes = hours.parse(text) else fail Problem.bad_week
+  WeeklyMinutes.of(minutes) else fail Problem.bad_week
+}
+
+fn read_vacation(text: Str) -> VacationMinutes {
+  minutes = hours.parse(text) else fail Problem.bad_vacation
+  VacationMinutes.of(minutes) else fail Problem.bad_vacation
+}
+
+// Sorts one employee's rows, and checks each against those before it.
+fn in_order(entries: [Entry]) -> List<Event> {
+  var events = List<Event>(), is_on_leave = false
+  for entry in entries.sorted_by(
+    each => (each.event.date, Int(each.kind), each.event.minutes_taken())
+  ) {
+    if conflict(events, is_on_leave, entry.event) is some(problem) {
+      fail BadRow { line: entry.line, problem }
+    }
+
+    if entry.kind is :leave | :returned { is_on_leave = entry.kind is :leave }
+    add(edit events, entry.event)
+  }
+
+  events
+}
+
+fn conflict(earlier: [Event], is_on_leave: Bool, event: Event) -> Problem? {
+  if earlier.is_empty() {
+    return if event.change is :hired(_) { none } else { :not_hired }
+  }
+
+  match event.change {
+    :hired(_) => :hired_twice
+    :returned => if is_on_leave { none } else { :not_on_leave }
+    :leave | :vacation(_) => if is_on_leave { :on_leave } else { none }
+    :hours(weekly) => {
+      last = earlier[earlier.size - 1]
+      is_ambiguous =
+        last.date == event.date and last.change is :hired(other) | :hours(other) and other != weekly
+      if is_ambiguous { :two_weeks } else { none }
+    }
+  }
+}
+
+// A leave that begins again on the day of the return is one leave. Joining the two here keeps a
+// statement from naming the join as a cause.
+fn add(edit events: List<Event>, event: Event) {
+  if event.change is :leave
+      and events.find_last_where(earlier => earlier.change is :returned) is some(at)
+      and events[at].date == event.date {
+    events.remove(at)
+  } else {
+    events.push(event)
+  }
+}
