@@ -10,6 +10,7 @@ pub type VacationMinutes = Int where 1 <= it <= 366 * 24 * 60
 // A change takes effect at the start of its day.
 pub type Change =
   | hired(WeeklyMinutes)
+  | anniversary(Size)  // This many years of service are complete. Only the old module says so.
   | returned
   | hours(WeeklyMinutes)
   | leave
@@ -123,6 +124,7 @@ fn conflict(earlier: [Event], is_on_leave: Bool, event: Event) -> Problem? {
 
   match event.change {
     :hired(_) => :hired_twice
+    :anniversary(_) => panic("no row holds an anniversary")
     :returned => if is_on_leave { none } else { :not_on_leave }
     :leave | :vacation(_) => if is_on_leave { :on_leave } else { none }
     :hours(weekly) => {

@@ -1,4 +1,4 @@
-import ./samples { date }
+import ./samples { on }
 
 const hire = "ann,2023-01-01,hired,40"
 
@@ -8,8 +8,6 @@ fn refusal(rows: [Str]) -> Text {
   _ = read(rows) catch e { return "{e}" }
   "accepted"
 }
-
-fn on(day: Str, change: Change) -> Event { Event { date: date(day), change } }
 
 test "rows are sorted by employee, date and kind" {
   rows = [

@@ -1,5 +1,6 @@
 // Values that the tests of several modules share.
 import time
+import ./history { Change, Event, History }
 import ./policy { Policy }
 
 // On a 40-hour week, the first tier earns 16 hours a month and is capped at 240.
@@ -14,3 +15,12 @@ pub fn sample_policy() -> Policy {
 }
 
 pub fn date(text: Str) -> time.Date { time.Date.parse(text) else panic("it's a date") }
+
+pub fn on(day: Str, change: Change) -> Event { Event { date: date(day), change } }
+
+// Reads one employee's rows, such as "2023-01-01,hired,40".
+pub fn history_of(rows: [Str]) -> History {
+  text = "employee,date,event,hours\n" + rows.map(row => "ann,{row}").join("\n")
+  histories = history.parse(text) catch e { panic("a sample history is refused: {e}") }
+  histories[0]
+}

@@ -1,0 +1,53 @@
+// Calls the old module, legacy/old_vacation.py, and checks the shape of its answers. old.py answers
+// the port.
+import glue
+import time { Date }
+import ./history { Event, History }
+import ./ledger { Totals }
+import ./policy { Policy }
+
+// Each list of events begins with the hire, and has nothing after `as_of`.
+pub port Old {
+  // Returns the days on which one, two, three... years of service are complete.
+  anniversaries(events: [Event], as_of: Date) readonly -> List<Date> fails glue.LibraryError
+
+  monthly_totals(events: [Event], policy: Policy, as_of: Date) readonly -> List<Totals>
+    fails glue.LibraryError
+}
+
+pub table BadAnswer | message: LogLine {
+  anniversaries     | "its anniversaries are out of order, or outside the employment"
+  months            | "it didn't give one balance for each month"
+}
+
+BadAnswer is Shown {
+  fn text(self) -> LogLine { @message }
+}
+
+// Returns the history up to `as_of`, with its anniversaries put in. The old formula and the new one
+// both work from this, so they never disagree about length of service.
+pub fn timeline(history: History, as_of: Date) -> List<Event> {
+  require history.events[0].date <= as_of
+
+  recorded = history.events.filter(event => event.date <= as_of)
+  var events = List<Event>(), previous = recorded[0].date
+  for at, date in Old.anniversaries(recorded, as_of) {
+    if date <= previous or date > as_of { fail BadAnswer.anniversaries }
+    events.push(Event { date, change: :anniversary(at + 1) })
+    previous = date
+  }
+
+  // The sort is stable, so an anniversary is the first event of its day.
+  events.extend(recorded)
+  events.sort_by(event => event.date)
+  events
+}
+
+// Returns the old formula's totals at the end of each month of a timeline. The last ends on
+// `as_of`.
+pub fn monthly_totals(events: [Event], policy: Policy, as_of: Date) -> List<Totals> {
+  totals = Old.monthly_totals(events, policy, as_of)
+  month_count = events[0].date.year_month().months_until(as_of.year_month()) + 1
+  if totals.size != month_count { fail BadAnswer.months }
+  totals
+}
