@@ -1,0 +1,63 @@
+// The new formula, which earns vacation day by day, on the terms of each day's period.
+import time { Date, DayNumber }
+import ./history { Event }
+import ./ledger { Ledger, Totals, adds_up, parts_per_minute }
+import ./periods { Period, Terms }
+import ./policy { Policy }
+
+// `months` has the totals at the end of each month, and the last month ends with the last period.
+pub data Accrual { months: List<Totals>, ledger: Ledger }
+
+// The periods have to follow one another with no gap. Only the vacations are read from `events`.
+pub fn accrue(periods: [Period], events: [Event], policy: Policy) -> Accrual {
+  claim every totals in result.months { adds_up(totals) }
+
+  accrue_days(periods[0].first, terms_by_day(periods), events, policy)
+}
+
+fn terms_by_day(periods: [Period]) -> List<Terms> {
+  periods.flat_map(period => List.filled(period.days(), period.terms))
+}
+
+fn accrue_days(first: DayNumber, days: [Terms], events: [Event], policy: Policy) -> Accrual {
+  claim every totals in result.months { adds_up(totals) }
+
+  var ledger = Ledger(), months = List<Totals>(), next_event = 0
+  for offset, terms in days {
+    date = Date.from_day_number(first + offset)
+    month_length = time.days_in_month(date.year, date.month)
+
+    // Vacation comes first, so that it makes room under the cap for the day's earnings.
+    while events.get(next_event) is some(event) and event.date <= date {
+      ledger.spend(event.minutes_taken())
+      next_event += 1
+    }
+
+    ledger.earn(daily_parts(terms, month_length), terms.tier.cap(terms.weekly))
+    if date.day == month_length { end_month(edit ledger, date.year_month(), policy) }
+    if date.day == month_length or offset == days.size - 1 { months.push(ledger.totals()) }
+  }
+
+  Accrual { months, ledger }
+}
+
+// Returns what one calendar day earns, in parts of a minute.
+fn daily_parts(terms: Terms, month_length: Int) -> Int {
+  require 28 <= month_length <= 31
+
+  // Twelve whole months earn exactly the year's days, each of which is a fifth of a week.
+  claim result * month_length * 12 * 5
+    == if terms.is_on_leave {
+      0
+    } else {
+      terms.tier.days_per_year * terms.weekly * parts_per_minute
+    }
+
+  if terms.is_on_leave { return 0 }
+  terms.tier.days_per_year * terms.weekly * (parts_per_minute / (5 * 12 * month_length))
+}
+
+fn end_month(edit ledger: Ledger, month: time.YearMonth, policy: Policy) {
+  if month.month == 12 { ledger.close_year(month.year) }
+  if policy.year_expiring(month) is some(year) { ledger.expire(year) }
+}
