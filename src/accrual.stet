@@ -15,7 +15,53 @@ pub fn accrue(periods: [Period], events: [Event], policy: Policy) -> Accrual {
   accrue_days(periods[0].first, terms_by_day(periods), events, policy)
 }
 
+// Cutting any period in two, on any of its days, changes nothing in the result.
+pub proof fn cutting_changes_nothing(
+  periods: [Period],
+  at: Size,
+  day: DayNumber,
+  recut: [Period],
+  events: [Event],
+  policy: Policy,
+) {
+  require at < periods.size and periods[at].first < day <= periods[at].last
+  require recut == periods[..at] + halves(periods[at], day) + periods[at + 1..]
+
+  claim if accrue(periods, events, policy) returns whole {
+    if accrue(recut, events, policy) returns cut { cut == whole }
+  }
+
+  prove days_of(halves(periods[at], day)) == days_of([periods[at]])
+  prove periods == periods[..at] + [periods[at]] + periods[at + 1..]
+
+  days_join(periods[..at], halves(periods[at], day), periods[at + 1..])
+  days_join(periods[..at], [periods[at]], periods[at + 1..])
+  prove days_of(recut) == days_of(periods)
+  prove recut[0].first == periods[0].first
+}
+
+spec fn halves(whole: Period, day: DayNumber) -> [Period] {
+  if whole.first < day <= whole.last {
+    [Period { ..whole, last: day - 1 }, Period { ..whole, first: day }]
+  } else {
+    [whole]
+  }
+}
+
+spec fn days_of(periods: [Period]) -> [Terms] {
+  periods.flat_map(period => List.filled(period.days(), period.terms))
+}
+
+proof fn days_join(a: [Period], b: [Period], c: [Period]) {
+  claim days_of(a + b + c) == days_of(a) + days_of(b) + days_of(c)
+
+  flat_map_join(a, b, period => List.filled(period.days(), period.terms))
+  flat_map_join(a + b, c, period => List.filled(period.days(), period.terms))
+}
+
 fn terms_by_day(periods: [Period]) -> List<Terms> {
+  claim result == days_of(periods)
+
   periods.flat_map(period => List.filled(period.days(), period.terms))
 }
 
