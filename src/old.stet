@@ -18,6 +18,7 @@ pub port Old {
 pub table BadAnswer | message: LogLine {
   anniversaries     | "its anniversaries are out of order, or outside the employment"
   months            | "it didn't give one balance for each month"
+  totals            | "its totals don't add up"
 }
 
 BadAnswer is Shown {
@@ -49,5 +50,10 @@ pub fn monthly_totals(events: [Event], policy: Policy, as_of: Date) -> List<Tota
   totals = Old.monthly_totals(events, policy, as_of)
   month_count = events[0].date.year_month().months_until(as_of.year_month()) + 1
   if totals.size != month_count { fail BadAnswer.months }
+  for month in totals {
+    accounted = i128(month.taken) + month.expired + month.lost_to_cap + month.remaining
+    if accounted != month.earned { fail BadAnswer.totals }
+  }
+
   totals
 }

@@ -40,11 +40,12 @@ test "anniversaries that can't be right are refused" {
   expect timeline(with_leave(), date("2025-01-11")) fails BadAnswer.anniversaries
 }
 
-test "an answer with a month missing is refused" {
+test "an answer with a month missing, or a minute unaccounted for, is refused" {
+  events = [on("2023-01-01", :hired(2400))]
   Old.monthly_totals.answer_next([])
-  expect monthly_totals(
-    [on("2023-01-01", :hired(2400))],
-    sample_policy(),
-    date("2023-01-01"),
-  ) fails BadAnswer.months
+  expect monthly_totals(events, sample_policy(), date("2023-01-01")) fails BadAnswer.months
+  Old.monthly_totals.answer_next([
+    Totals { earned: 30, taken: 0, expired: 0, lost_to_cap: 0, remaining: 29 },
+  ])
+  expect monthly_totals(events, sample_policy(), date("2023-01-01")) fails BadAnswer.totals
 }
