@@ -1,0 +1,95 @@
+// Words one employee's comparison as a statement. Times are in hours and minutes.
+import printf
+import time { Date }
+import unicode
+import ./comparison { Both, Comparison, Parting }
+import ./history { Change }
+import ./hours
+import ./periods { Period }
+import ./policy { Policy }
+
+pub fn write(compared: Comparison, policy: Policy, as_of: Date) -> Text {
+  paragraphs: List<Text> = [
+    "== {printf.replace_control_chars(compared.employee)}: vacation to the end of {as_of} ==\n",
+    periods_table(compared.periods),
+    figures_table("Since the hire", compared.totals),
+    verdict(compared.totals) + carryover(compared, policy),
+    if compared.parting is some(parting) {
+      explain(parting)
+    } else {
+      "The balances have never parted.\n"
+    },
+  ]
+
+  paragraphs.join("\n")
+}
+
+fn periods_table(periods: [Period]) -> Text {
+  var rows: List<List<Text>> = [["From", "To", "Week", "Days a year", "Cap"]]
+  for period in periods {
+    terms = period.terms
+    rows.push([
+      "{Date.from_day_number(period.first)}",
+      "{Date.from_day_number(period.last)}",
+      hours.show(terms.weekly),
+      if terms.is_on_leave { "unpaid leave" } else { "{terms.tier.days_per_year}" },
+      hours.show(terms.tier.cap(terms.weekly)),
+    ])
+  }
+
+  unicode.format_table(rows, [:left, :left, :right, :right, :right])
+}
+
+fn figures_table(title: Str, figures: Both) -> Text {
+  Both { by_old, by_new } = figures
+  rows: List<List<Text>> = [
+    [title, "Old", "New"],
+    figure_row("Earned", by_old.earned, by_new.earned),
+    figure_row("Taken", by_old.taken, by_new.taken),
+    figure_row("Expired", by_old.expired, by_new.expired),
+    figure_row("Lost to the cap", by_old.lost_to_cap, by_new.lost_to_cap),
+    figure_row("Closing balance", by_old.remaining, by_new.remaining),
+  ]
+
+  unicode.format_table(rows, [:left, :right, :right])
+}
+
+fn figure_row(label: Str, by_old: Int, by_new: Int) -> List<Text> {
+  [label, hours.show(by_old), hours.show(by_new)]
+}
+
+fn verdict(totals: Both) -> Text {
+  gain = totals.by_new.remaining - totals.by_old.remaining
+  if gain == 0 { return "The new balance is the same as the old one.\n" }
+  direction = if gain > 0 { "higher" } else { "lower" }
+  "The new balance is {hours.show(gain.abs())} {direction} than the old one.\n"
+}
+
+fn carryover(compared: Comparison, policy: Policy) -> Text {
+  var lines = ""
+  for lot in compared.carried.filter(each => each.minutes > 0) {
+    lines.add("It includes {hours.show(lot.minutes)} carried over from {lot.year}")
+    if policy.last_day_for(lot.year) is some(day) { lines.add(", to be taken by {day}") }
+    lines.add(".\n")
+  }
+
+  lines
+}
+
+fn explain(parting: Parting) -> Text {
+  month = "{time.month_names[parting.month.month - 1]} {parting.month.year}"
+  "The balances first part in {month}.\n"
+    + "The cause: on {parting.cause.date}, {describe(parting.cause.change)}.\n\n"
+    + figures_table("In {month}", parting.figures)
+}
+
+fn describe(change: Change) -> Text {
+  match change {
+    :hired(_) => "employment began"
+    :anniversary(years) => "service reached {years.with_noun("year", "years")}"
+    :hours(weekly) => "the working week changed to {hours.show(weekly)}"
+    :leave => "unpaid leave began"
+    :returned => "work resumed after unpaid leave"
+    :vacation(minutes) => "{hours.show(minutes)} of vacation was taken"
+  }
+}
