@@ -1,6 +1,7 @@
 // vacation HISTORY --policy FILE --as-of DATE [--employee NAME]
 //
-// Prints each employee's vacation statement, with the balances by the old formula and the new one.
+// Prints each employee's vacation statement, with the balances by the old formula and the new one,
+// and then the list of those whose balance would fall.
 import cli
 import io
 import system
@@ -8,6 +9,7 @@ import time { Date }
 import ./comparison { Comparison }
 import ./history { History }
 import ./policy { Policy }
+import ./review
 import ./statement
 
 // Compares each employee's vacation balance by the old formula and by the new one.
@@ -70,7 +72,8 @@ fn compare_all(histories: [History], rules: Policy, as_of: Date) -> List<Compari
 fn run(options: Options) {
   rules = read_policy(options.policy)
   comparisons = compare_all(read_histories(options), rules, options.as_of)
-  sections = comparisons.map(compared => statement.write(compared, rules, options.as_of))
+  var sections = comparisons.map(compared => statement.write(compared, rules, options.as_of))
+  if options.employee is none { sections.push(review.write(comparisons)) }
   io.write_stdout(sections.join("\n")) catch e {
     fail Failure { exit_code: 3, message: "the output is incomplete: {e}" }
   }

@@ -32,13 +32,15 @@ fn refused(message: Str) -> CommandResult {
   CommandResult { exit_code: 2, stderr: "vacation: {message}\n" }
 }
 
-test "everyone who was hired by the date gets a statement, in order of name" with scenarios {
+test "everyone who was hired by the date gets a statement, before the review list" with scenarios {
   with_tool(() => {
     expect headings(usual) == [
       "== ann: vacation to the end of 2023-06-30 ==",
       "== bo: vacation to the end of 2023-06-30 ==",
       "== cy: vacation to the end of 2023-06-30 ==",
+      "== For review: 1 of 3 balances would fall ==",
     ]
+    expect run_command(usual).stdout.ends_with("Parted\nann       96:00  92:00  4:00  2023-06\n")
   })
 }
 
