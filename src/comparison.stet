@@ -24,6 +24,9 @@ pub data Comparison {
 // The employee has to have been hired by `as_of`.
 pub fn compare(history: History, policy: Policy, as_of: Date) -> Comparison {
   claim if succeeds { adds_up(result.totals.by_new) }
+  claim if succeeds and result.parting is none {
+    result.totals.by_old.remaining == result.totals.by_new.remaining
+  }
 
   events = old.timeline(history, as_of)
   cut = periods.cut(events, policy, as_of)

@@ -18,9 +18,9 @@ pub spec fn adds_up(totals: Totals) -> Bool {
 }
 
 pub type Ledger {
-  pub readonly carried: List<Lot> = [],  // The oldest is first.
-  pub readonly this_year: Int = 0,       // This is below zero while an advance is owed.
-  pub readonly spare_parts: Int = 0,     // Earnings that don't make a whole minute yet.
+  pub readonly carried: List<Lot> = [],
+  pub readonly this_year: Int = 0,    // This is below zero while an advance is owed.
+  pub readonly spare_parts: Int = 0,  // Earnings that don't make a whole minute yet.
   pub readonly earned: Minutes = 0,
   pub readonly taken: Minutes = 0,
   pub readonly expired: Minutes = 0,
@@ -28,6 +28,9 @@ pub type Ledger {
 }
   claim @earned == @taken + @expired + @lost_to_cap + @this_year + @carried.sum(lot => lot.minutes)
   claim 0 <= @spare_parts < parts_per_minute
+  claim every at, lot in @carried {
+    every older in 0..at { @carried[older].year < lot.year }
+  }
 
 pub fn Ledger.new() -> Ledger { Ledger {} }
 
@@ -99,6 +102,8 @@ pub fn Ledger.spend(edit self, minutes: Minutes) {
 
 // Turns this year's minutes into carryover. An advance stays owed.
 pub fn Ledger.close_year(edit self, year: time.Year) {
+  require every lot in @carried { lot.year < year }
+
   claim @totals() == (old self).totals()
 
   if @this_year > 0 {
