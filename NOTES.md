@@ -22,3 +22,24 @@
 5. The cap only stops me from adding to my balance. It never takes what I already have.
 6. Rounding never costs me a minute.
 7. My statement names the first month in which the balances differ, and the event that did it.
+
+## Other rules that a user would notice
+
+- Balances are for the end of the `--as-of` day, after that night's expiry. Later rows are checked,
+  but don't count, and someone who is hired later gets no statement.
+- The balances are compared at the end of each month, and on the `--as-of` day. Both formulas prorate
+  the month of the hire, and a month that `--as-of` cuts short.
+- A statement gives the first parting even if the balances agree again by now.
+- A day's events apply in this order: hire or anniversary, return, hours, leave, vacation. The day's
+  earnings come after them.
+- A vacation row is charged in full on its date. Record one that spans an expiry as two rows.
+  Repeated vacation rows all count.
+- A row that's malformed, or that contradicts another, stops the whole run, and its line is named.
+  That includes vacation during unpaid leave, and two different working weeks from the same day.
+- A leave that begins on the day of a return continues the earlier leave.
+- A working week is at most 168 hours, a vacation row at most a year's hours, and a tier's
+  `days_per_year` at most 366.
+- Someone who was hired on 29 February has their anniversary on 1 March in other years.
+- The cap is rounded down to a whole minute. A part of a minute is carried forward, and isn't shown.
+- Employees are told apart by their exact name or id, apart from spaces around it. Statements are in
+  the byte order of those names, and the review list has the largest fall first.
