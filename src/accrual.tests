@@ -98,7 +98,8 @@ fn model(career: Career) -> List<Totals> {
   months
 }
 
-test "every month agrees with a model that tracks single minutes" (career: Career) {
+test "every month agrees with a model that tracks single minutes" (drawn: Career, seed: u64) {
+  career = each(drawn, careers.busy(seed))
   events = old.timeline(career.history(), career.as_of())
   cut = periods.cut(events, career.policy(), career.as_of())
   expect accrue(cut, events, career.policy()).months == model(career)

@@ -1,4 +1,5 @@
 // Generated employment histories and policies.
+import random
 import time { Date }
 import ./history { History }
 import ./policy { Policy, Tier }
@@ -12,13 +13,8 @@ pub table Week | hours: Str {
   zero         | "0"
 }
 
-pub table Gap | days: Int {
-  day         | 1
-  week        | 7
-  month       | 31
-  season      | 100
-  year        | 365
-}
+// The formulas turn on the ends of months and years, so some gaps lead exactly there.
+pub type Gap = day | week | month | season | year | same_day | next_first | month_end | new_year
 
 pub type Action = hours(Week) | leave_or_return | vacation(u8)
 pub type Steps = List<(Gap, Action)> where it.size <= 12
@@ -43,19 +39,45 @@ pub fn Career.policy(self) -> Policy {
   Policy { tiers, carryover_months: @carryover_months }
 }
 
-fn later(day: Date, days: Int) -> Date { day.plus_days(days) else panic("a career is short") }
+pub fn later(day: Date, days: Int) -> Date { day.plus_days(days) else panic("a career is short") }
+
+fn Gap.after(self, day: Date) -> Date {
+  match self {
+    :day => later(day, 1)
+    :week => later(day, 7)
+    :month => later(day, 31)
+    :season => later(day, 100)
+    :year => later(day, 365)
+    :same_day => day
+    :next_first => later(day.year_month().last_day(), 1)
+    :month_end => later(day, 1).year_month().last_day()
+    :new_year => Date { year: day.year + 1, month: 1, day: 1 }
+  }
+}
 
 pub fn Career.hired(self) -> Date { later(date("2023-11-01"), @hired_after) }
 
-pub fn Career.as_of(self) -> Date {
-  later(@hired(), @steps.sum(step => step.0.days) + @last_gap.days)
-}
+pub fn Career.as_of(self) -> Date { @last_gap.after(@rows_and_last_day().1) }
 
-pub fn Career.rows(self) -> List<Text> {
-  var day = @hired(), is_on_leave = false
+pub fn Career.rows(self) -> List<Text> { @rows_and_last_day().0 }
+
+fn Career.rows_and_last_day(self) -> (List<Text>, Date) {
+  var day = @hired(), is_on_leave = false, last_place = 1
   var rows: List<Text> = ["{day},hired,{@week.hours}"]
   for (gap, action) in @steps {
-    day = later(day, gap.days)
+    // A day's rows apply in a fixed order, so one that would come too late waits for the next day.
+    place = match action {
+      :leave_or_return => if is_on_leave { 0 } else { 2 }
+      :hours(_) => 1
+      :vacation(_) => 3
+    }
+
+    day = gap.after(day)
+    if gap is :same_day and place <= last_place and action is not :vacation(_) {
+      day = later(day, 1)
+    }
+
+    last_place = place
     match action {
       :hours(week) => rows.push("{day},hours,{week.hours}")
       :vacation(hours) => if not is_on_leave { rows.push("{day},vacation,{hours}:01") }
@@ -66,7 +88,36 @@ pub fn Career.rows(self) -> List<Text> {
     }
   }
 
-  rows
+  (rows, day)
 }
 
 pub fn Career.history(self) -> History { history_of(@rows().map(row => row[..])) }
+
+// A generated Career tends to be short and plain. This one is full of events that lie close
+// together, often with the balance at the cap.
+pub fn busy(seed: u64) -> Career {
+  var rng = random.new(seed), steps = List<(Gap, Action)>()
+  for _ in 0..4 + rng.below(9) {
+    gap = if rng.below(2) == 0 { Gap.week } else { pick(edit rng, Gap.all) }
+    action: Action = match rng.below(5) {
+      0 => :hours(pick(edit rng, Week.all))
+      1 | 2 => :leave_or_return
+      else => :vacation(pick(edit rng, [0, 4, 8, 8, 40, 120]))
+    }
+
+    steps.push((gap, action))
+  }
+
+  // A quiet start lets the balance build up.
+  steps[0].0 = pick(edit rng, [Gap.week, :season, :year, :year])
+  Career {
+    hired_after: pick(edit rng, [0, 61, 120, u8(rng.below(256))]),  // 120 is 29 February.
+    week: pick(edit rng, [Week.full, :full, :odd, :half, :tiny]),
+    steps,
+    last_gap: pick(edit rng, Gap.all),
+    carryover_months: pick(edit rng, [0, 3, 3, 12, u16(rng.below(31))]),
+    cap_days: pick(edit rng, [0, 27, u16(rng.below(31))]),
+  }
+}
+
+fn pick<T: Copy>(edit rng: random.Rng, choices: [T]) -> T { choices[rng.below(choices.size)] }

@@ -88,9 +88,8 @@ test "the month is the first at whose end a run would show two balances" (career
 
 test "a row that repeats the terms in force changes nothing" (career: Career, days_in: u16) {
   history = career.history()
-  day = career.hired()
-      .plus_days(Int(days_in) % time.days_between(career.hired(), career.as_of()) + 1)
-    else panic("it's within the career")
+  length = time.days_between(career.hired(), career.as_of()) + 1
+  day = careers.later(career.hired(), Int(days_in) % length)
   var weekly = 0, is_on_leave = false
   for event in history.events.filter(event => event.date <= day) {
     if event.change is :hired(week) | :hours(week) { weekly = week }
@@ -101,7 +100,10 @@ test "a row that repeats the terms in force changes nothing" (career: Career, da
 
   var rows = career.rows()
   rows.push("{day},hours,{weekly / 60}:{(weekly % 60).zero_pad(2)}")
-  if is_on_leave { rows.append(["{day},returned,", "{day},leave,"]) }
+  if is_on_leave and not rows.has("{day},returned,") {
+    rows.append(["{day},returned,", "{day},leave,"])
+  }
+
   expect compare(history_of(rows.map(row => row[..])), career.policy(), career.as_of())
     == compare(history, career.policy(), career.as_of())
 }
