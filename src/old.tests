@@ -1,3 +1,5 @@
+import ./careers { Career }
+import ./models
 import ./samples { date, history_of, on, sample_policy }
 
 fn with_leave() -> History {
@@ -31,6 +33,24 @@ test "every kind of event reaches the old formula" {
     lost_to_cap: 0,
     remaining: 106 * 60,
   }
+}
+
+test "anniversaries agree with a count of the days served" (drawn: Career, seed: u64) {
+  career = each(drawn, careers.busy(seed))
+  events = timeline(career.history(), career.as_of())
+  var expected = List<Event>()
+  for at, day in models.anniversaries(career) {
+    expected.push(Event { date: day, change: :anniversary(at + 1) })
+  }
+
+  expect events.filter(event => event.change is :anniversary(_)) == expected
+  expect events.filter(event => event.change is not :anniversary(_)) == career.history().events
+}
+
+test "every old balance agrees with a model that tracks single minutes" (drawn: Career, seed: u64) {
+  career = each(drawn, careers.busy(seed))
+  events = timeline(career.history(), career.as_of())
+  expect monthly_totals(events, career.policy(), career.as_of()) == models.old_formula(career)
 }
 
 test "anniversaries that can't be right are refused" {

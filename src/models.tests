@@ -1,0 +1,139 @@
+// Slow models of both formulas, written from the rules in README.md. They share no code with the
+// program, and each formula gives its running totals at the end of every month.
+import time { Date }
+import ./careers { Career }
+import ./ledger { Totals }
+
+// This has no periods, lots or anniversaries: it counts days of service, and queues every single
+// minute with the day after which it expires.
+pub fn new_formula(career: Career) -> List<Totals> {
+  events = career.history().events
+  policy = career.policy()
+  hired = career.hired()
+  var minutes = Deque<Date>(), months = List<Totals>()
+  var weekly = 0, is_on_leave = false, days_served = 0, years = 0
+  var exact = 0, earned = 0, taken = 0, expired = 0, lost_to_cap = 0, owed = 0
+  for today in hired.through(career.as_of()) {
+    for event in events.filter(event => event.date == today) {
+      match event.change {
+        :hired(week) | :hours(week) => weekly = week
+        :leave => is_on_leave = true
+        :returned => is_on_leave = false
+        :anniversary(_) => {}
+        :vacation(length) => for _ in 0..length {
+          taken += 1
+          if minutes.pop_front() is none { owed += 1 }
+        }
+      }
+    }
+
+    next_year = hired.year + years + 1
+    due = Date.of(next_year, hired.month, hired.day) else Date { year: next_year, month: 3, day: 1 }
+    if days_served == time.days_between(hired, due) { years += 1 }
+    tier = policy.tiers.filter(tier => tier.from_years <= years).reversed()[0]
+
+    month_end = today.year_month().last_day()
+    if not is_on_leave {
+      days_served += 1
+      exact += weekly * tier.days_per_year * (28 * 29 * 30 * 31) / month_end.day
+    }
+
+    december = time.YearMonth { year: today.year, month: 12 }
+    expiry = december.plus_months(policy.carryover_months) else panic("a career is short")
+    while earned < exact / (28 * 29 * 30 * 31) / 12 / 5 {
+      earned += 1
+      if owed > 0 {
+        owed -= 1
+      } else if (minutes.size + 1) * 5 > weekly * tier.cap_days {
+        lost_to_cap += 1
+      } else {
+        minutes.push_back(expiry.last_day())
+      }
+    }
+
+    while minutes.first() == today {
+      _ = minutes.pop_front()
+      expired += 1
+    }
+
+    if today == month_end or today == career.as_of() {
+      months.push(Totals { earned, taken, expired, lost_to_cap, remaining: minutes.size - owed })
+    }
+  }
+
+  months
+}
+
+// Walks through the career, and counts the days that aren't on unpaid leave. A year is complete
+// once they number as many as the days from the hire to its anniversary on the calendar.
+pub fn anniversaries(career: Career) -> List<Date> {
+  events = career.history().events
+  hired = career.hired()
+  var found = List<Date>(), days_served = 0
+  for today in hired.through(career.as_of()) {
+    year = hired.year + found.size + 1
+    due = Date.of(year, hired.month, hired.day) else Date { year, month: 3, day: 1 }
+    if days_served == time.days_between(hired, due) { found.push(today) }
+
+    leaves = events.count(event => event.date <= today and event.change is :leave)
+    returns = events.count(event => event.date <= today and event.change is :returned)
+    if leaves == returns { days_served += 1 }
+  }
+
+  found
+}
+
+// This stacks up every single minute with the year in which it was earned, the newest on top.
+pub fn old_formula(career: Career) -> List<Totals> {
+  events = career.history().events
+  policy = career.policy()
+  service = anniversaries(career)
+  var minutes = List<Int>(), months = List<Totals>()
+  var exact = 0, earned = 0, taken = 0, expired = 0, lost_to_cap = 0, owed = 0
+  for month in career.hired().year_month().through(career.as_of().year_month()) {
+    days = career.hired().through(career.as_of()).filter(day => day.year_month() == month)
+
+    // The whole month has the terms of its first day.
+    var weekly = 0, is_on_leave = false
+    for event in events.filter(event => event.date <= days[0]) {
+      if event.change is :hired(week) | :hours(week) { weekly = week }
+      if event.change is :leave | :returned { is_on_leave = event.change is :leave }
+    }
+
+    years = service.count(day => day <= days[0])
+    tier = policy.tiers.filter(tier => tier.from_years <= years).reversed()[0]
+    if not is_on_leave {
+      exact += days.size * weekly * tier.days_per_year * (28 * 29 * 30 * 31) / month.last_day().day
+    }
+
+    while earned < exact / (28 * 29 * 30 * 31) / 12 / 5 {
+      earned += 1
+      if owed > 0 { owed -= 1 } else { minutes.push(month.year) }
+    }
+
+    for event in events.filter(event => days.has(event.date)) {
+      :vacation(length) = event.change else continue
+      for _ in 0..length {
+        taken += 1
+        if minutes.pop() is none { owed += 1 }
+      }
+    }
+
+    while minutes.size * 5 > weekly * tier.cap_days {
+      _ = minutes.pop()
+      lost_to_cap += 1
+    }
+
+    if days.has(month.last_day()) {
+      held = minutes.size
+      minutes.retain(
+        year => (year + 1) * 12 + policy.carryover_months != month.year * 12 + month.month
+      )
+      expired += held - minutes.size
+    }
+
+    months.push(Totals { earned, taken, expired, lost_to_cap, remaining: minutes.size - owed })
+  }
+
+  months
+}
