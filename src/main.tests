@@ -1,5 +1,9 @@
 // These tests run the real main, and the real Python, on a simulated machine.
+import json
 import server/scenarios { CommandResult, run_command }
+import ./careers
+import ./hours
+import ./models
 import ./old { Old }
 import ./samples { date, policy_json }
 
@@ -41,6 +45,28 @@ test "everyone who was hired by the date gets a statement, before the review lis
       "== For review: 1 of 3 balances would fall ==",
     ]
     expect run_command(usual).stdout.ends_with("Parted\nann       96:00  92:00  4:00  2023-06\n")
+  })
+}
+
+test "the printed balances and review list are those of the models" (seed: u64) with scenarios {
+  career = careers.busy(seed)
+  by_old = models.old_formula(career).reversed()[0].remaining
+  by_new = models.new_formula(career).reversed()[0].remaining
+  figures = "{hours.show(by_old)} {hours.show(by_new)}"
+  with_tool(() => {
+    rows = career.rows().map(row => "ann,{row}")
+    scenarios.write_file("staff.csv", "employee,date,event,hours\n" + rows.join("\n"))
+    scenarios.write_file("policy.json", json.encode(career.policy()))
+    lines = run_command("staff.csv --policy policy.json --as-of {career.as_of()}").stdout
+      .lines()
+      .map(line => line.words().list().join(" "))
+
+    expect lines.first_where(line => line.starts_with("Closing")) == "Closing balance {figures}"
+    if by_new < by_old {
+      expect lines[lines.size - 1].starts_with("ann {figures} {hours.show(by_old - by_new)} ")
+    } else {
+      expect lines[lines.size - 1] == "== For review: 0 of 1 balance would fall =="
+    }
   })
 }
 
