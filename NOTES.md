@@ -12,6 +12,9 @@
 - **What if fewer hours put the cap below the balance?** The employee keeps the balance, and adds
   nothing to it until it's under the cap.
 - **Does unpaid leave stop the carryover clock?** No. Carryover expires during leave too.
+- **Which event is the cause, if it takes two to part the balances?** The later one, since the month
+  would have closed on equal balances without it. An example is a leave whose cost the cap would have
+  taken anyway, and then a vacation. If each would part them alone, the earlier is named.
 
 ## Rules that must always hold
 

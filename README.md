@@ -55,7 +55,8 @@ leave puts the later anniversaries back by a day. In both, a whole month earns a
 | Vacation is paid from | the newest days | the oldest days |
 
 To find the cause, the command replays both formulas without the latest events, leaving out one more
-each time, until the figures that differ in that month agree. It names the last event to go.
+each time, until that month's balances agree, or the figures that differ in it do. It names the last
+event to go.
 
 ## What's proved
 

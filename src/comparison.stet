@@ -70,8 +70,9 @@ fn first_difference(by_old: [Totals], by_new: [Totals]) -> Size? {
 }
 
 // Replays the history up to `last_day` without its latest events, leaving out one more each time,
-// until the figures that differ in that month agree. The last event to go is the cause. This needs
-// no knowledge of the old formula, and it passes over events that both formulas treat alike.
+// until that month's balances agree, or the figures that differ in it do. The last event to go is
+// the cause. This needs no knowledge of the old formula, and it passes over events that both
+// formulas treat alike.
 fn find_cause(events: [Event], policy: Policy, last_day: Date, actual: Both) -> Event {
   for count in reverse 1..events.count(event => event.date <= last_day) {
     kept = events[..count]
@@ -89,6 +90,9 @@ fn find_cause(events: [Event], policy: Policy, last_day: Date, actual: Both) -> 
 // A replay can differ where the real history doesn't, as when it leaves out the vacation that used
 // up the carryover. Only the figures that really differ count.
 fn Both.shares_a_difference(self, other: Both) -> Bool {
+  // Figures can differ and cancel out, as when a leave only costs what the cap would have taken.
+  if other.by_old.remaining == other.by_new.remaining { return false }
+
   differs_in(self, other, totals => totals.earned)
     or differs_in(self, other, totals => totals.expired)
     or differs_in(self, other, totals => totals.lost_to_cap)

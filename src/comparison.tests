@@ -1,7 +1,11 @@
 import ./careers { Career }
+import ./policy { Tier }
 import ./samples { date, history_of, on, sample_policy }
 
 const hire = "2023-01-01,hired,40"
+
+type Few = Int where 1 <= it <= 9
+type FewTimes = List<Few> where it.size <= 4
 
 fn compared(rows: [Str], as_of: Str) -> Comparison {
   compare(history_of(rows), sample_policy(), date(as_of))
@@ -67,6 +71,126 @@ test "that vacation isn't named if a later one used up the carryover" {
 
 test "a cap that the old formula applied to earlier earnings is traced to the cut in hours" {
   expect parting([hire, "2023-12-01,hours,20"]) == ("2023-12", on("2023-12-01", :hours(1200)))
+}
+
+// Anyone on these terms who is hired by `hire` and takes no vacation is at the cap from April 2024.
+fn cause_at_the_cap(rows: [Str]) -> Event? {
+  policy = Policy { ..sample_policy(), carryover_months: 24 }
+  compare(history_of([hire][..] + rows), policy, date("2024-06-30")).parting?.cause
+}
+
+test "a change that only cost what the cap would have taken isn't named" {
+  leave = ["2024-06-10,leave,", "2024-06-12,returned,"]
+  expect cause_at_the_cap(leave) is none
+  expect cause_at_the_cap(leave[..] + ["2024-06-20,vacation,8"]) == on("2024-06-20", :vacation(480))
+
+  week_off = ["2024-06-17,hours,0", "2024-06-24,hours,48"]
+  expect cause_at_the_cap(week_off) == on("2024-06-24", :hours(2880))
+}
+
+test "of two events that only part the balances together, the later is named" {
+  rows = ["2024-05-01,vacation,26", "2024-06-03,leave,", "2024-06-10,returned,"]
+  expect cause_at_the_cap(rows) is none
+  expect cause_at_the_cap(rows[..] + ["2024-06-11,vacation,8"]) == on("2024-06-11", :vacation(480))
+}
+
+// The old formula credits a month before it pays that month's vacation, and the new one doesn't.
+test "at the cap, the first vacation that leaves the month short is named" (
+  leave_days: Few,
+  hours: Few,
+  others: FewTimes,
+) {
+  var rows: List<Text> = [
+    "2024-06-02,leave,",
+    "2024-06-{(2 + leave_days).zero_pad(2)},returned,",
+    "2024-06-20,vacation,{8 * hours}",
+  ]
+
+  for days in others { rows.push("2024-06-{20 + days},vacation,{days}") }
+  expect cause_at_the_cap(rows.map(row => row[..])) == on("2024-06-20", :vacation(480 * hours))
+}
+
+test "when carryover expires, the year's first vacation is named" (
+  earlier: FewTimes,
+  weeks: Few,
+  others: FewTimes,
+) {
+  first = careers.later(date("2024-01-01"), 7 * weeks)
+  var rows: List<Text> = [hire, "{first},vacation,8"]
+  for month in earlier { rows.push("2023-0{month}-15,vacation,8") }
+  for days in others {
+    rows.push("{careers.later(first, 3 * days)},vacation,{days}")
+  }
+
+  expect parting(rows.map(row => row[..]))
+    == ("2024-03", Event { date: first, change: :vacation(480) })
+}
+
+fn by_month(events: [Event], policy: Policy, day: Date) -> List<Both> {
+  by_new = accrual.accrue(periods.cut(events, policy, day), events, policy).months
+  by_old = old.monthly_totals(events, policy, day)
+  List.filled_by(by_old.size, at => Both { by_old: by_old[at], by_new: by_new[at] })
+}
+
+// Returns how far the new balance is above the old one at the end of each month of a timeline.
+fn gaps(events: [Event], policy: Policy, day: Date) -> List<Int> {
+  by_month(events, policy, day).map(month => month.by_new.remaining - month.by_old.remaining)
+}
+
+fn forfeits_nothing(events: [Event], policy: Policy, day: Date) -> Bool {
+  by_month(events, policy, day).all(month => {
+    [month.by_old, month.by_new].all(totals => totals.expired == 0 and totals.lost_to_cap == 0)
+  })
+}
+
+// This judges by the balances alone, as an employee would, and not by the figures that the search
+// compares.
+test "the event that's named is the one that made the balances differ" (drawn: Career, seed: u64) {
+  (career, has_limits) = (each(drawn, careers.busy(seed)), each(true, false))
+  var policy = career.policy()
+  if not has_limits {
+    tiers = policy.tiers.map(tier => Tier { ..tier, cap_days: 65_535 })
+    policy = Policy { tiers, carryover_months: 600 }
+  }
+
+  found = compare(career.history(), policy, career.as_of()).parting else return
+  day = if found.month == career.as_of().year_month() {
+    career.as_of()
+  } else {
+    found.month.last_day()
+  }
+
+  events = old.timeline(career.history(), day)
+  first = events.find(found.cause) else panic("the cause happened by the end of that month")
+  end = first + events.count(event => event == found.cause)  // A row may be repeated.
+
+  // Stop the history at that event, or at any later one. The month closes on two balances each
+  // time, and at least once they aren't what they would have been without it.
+  var has_mattered = false
+  for count in end..=events.size {
+    with_it = gaps(events[..count], policy, day)
+    expect with_it.last() != 0
+    if with_it != gaps(events[..first] + events[end..count], policy, day) { has_mattered = true }
+  }
+
+  expect has_mattered
+
+  // The events before it hadn't already parted the balances in that month. Later events can undo
+  // a difference in what expires or is lost, so this is only sure where neither happens.
+  if forfeits_nothing(events, policy, day) and forfeits_nothing(events[..first], policy, day) {
+    before = gaps(events[..first], policy, day)
+    expect before.find_where(gap => gap != 0) != before.size - 1
+  }
+}
+
+test "a cut in hours isn't named if vacation used up what the old cap would have taken" {
+  rows = [hire, "2023-05-01,hours,0", "2023-05-16,hours,20", "2023-05-23,vacation,70"]
+  expect parting(rows) == ("2023-05", on("2023-05-16", :hours(1200)))
+}
+
+test "of two leaves that would each cost the same minute, the first is named" {
+  rows = ["2023-01-01,hired,0:05", "2023-06-02,leave,", "2023-06-16,returned,", "2023-06-30,leave,"]
+  expect parting(rows) == ("2023-06", on("2023-06-02", :leave))
 }
 
 test "the last month is compared as far as the given day" {
