@@ -22,8 +22,22 @@ pub fn Event.minutes_taken(self) -> Size {
   if @change is :vacation(minutes) { minutes } else { 0 }
 }
 
-// The events are in date order, and the first is the only hire.
-pub data History { employee: Text, events: List<Event> }
+// Says that the events are in date order, and that the first is the only hire.
+pub spec fn is_career(events: [Event]) -> Bool {
+  events.size > 0 and every at, event in events {
+    (event.change is :hired(_)) == (at == 0)
+      and every earlier in 0..at { events[earlier].date <= event.date }
+  }
+}
+
+// Says that the events are a career that has nothing after `as_of`.
+pub spec fn is_timeline(events: [Event], as_of: Date) -> Bool {
+  is_career(events) and every event in events { event.date <= as_of }
+}
+
+pub type History { pub readonly employee: Text, pub readonly events: List<Event> }
+  claim is_career(@events)
+  claim every event in @events { event.change is not :anniversary(_) }
 
 pub table Problem | message: LogLine {
   no_header       | "the header must name the columns employee, date, event and hours"
@@ -102,10 +116,24 @@ fn read_vacation(text: Str) -> VacationMinutes {
 
 // Sorts one employee's rows, and checks each against those before it.
 fn in_order(entries: [Entry]) -> List<Event> {
+  require entries.size > 0
+
+  claim if succeeds { is_career(result) }
+  claim if succeeds {
+    every event in result { event.change is not :anniversary(_) }
+  }
+
   var events = List<Event>(), is_on_leave = false
-  for entry in entries.sorted_by(
-    each => (each.event.date, Int(each.kind), each.event.minutes_taken())
-  ) {
+  sorted = entries.sorted_by(each => (each.event.date, Int(each.kind), each.event.minutes_taken()))
+  prove every at, entry in sorted {
+    every earlier in 0..at { sorted[earlier].event.date <= entry.event.date }
+  }
+
+  for at, entry in sorted {
+    invariant if at == 0 { events.size == 0 } else { is_career(events) }
+    invariant every event in events { event.date <= sorted[at - 1].event.date }
+    invariant every event in events { event.change is not :anniversary(_) }
+
     if conflict(events, is_on_leave, entry.event) is some(problem) {
       fail BadRow { line: entry.line, problem }
     }

@@ -2,7 +2,7 @@
 // the port.
 import glue
 import time { Date }
-import ./history { Event, History }
+import ./history { Event, History, is_timeline }
 import ./ledger { Totals }
 import ./policy { Policy }
 
@@ -30,17 +30,32 @@ BadAnswer is Shown {
 pub fn timeline(history: History, as_of: Date) -> List<Event> {
   require history.events[0].date <= as_of
 
+  claim if succeeds {
+    is_timeline(result, as_of) and result[0] == history.events[0]
+  }
+
+  // Nothing that was recorded is lost or repeated, and a day's rows keep their order.
+  claim if succeeds {
+    result.filter(event => event.change is not :anniversary(_))
+      == history.events.filter(event => event.date <= as_of)
+  }
+
   recorded = history.events.filter(event => event.date <= as_of)
-  var events = List<Event>(), previous = recorded[0].date
+  prove recorded[0] == history.events[0]
+  prove is_timeline(recorded, as_of)
+  var events = recorded, previous = recorded[0].date
   for at, date in Old.anniversaries(recorded, as_of) {
+    invariant is_timeline(events, as_of) and events[0] == recorded[0] and previous >= events[0].date
+    invariant events.filter(event => event.change is not :anniversary(_)) == recorded
+
     if date <= previous or date > as_of { fail BadAnswer.anniversaries }
-    events.push(Event { date, change: :anniversary(at + 1) })
+
+    // An anniversary is the first event of its day.
+    place = events.partition_point(event => event.date < date)
+    events.insert(place, Event { date, change: :anniversary(at + 1) })
     previous = date
   }
 
-  // The sort is stable, so an anniversary is the first event of its day.
-  events.extend(recorded)
-  events.sort_by(event => event.date)
   events
 }
 
