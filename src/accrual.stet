@@ -2,14 +2,16 @@
 import time { Date, DayNumber }
 import ./history { Event }
 import ./ledger { Ledger, Totals, adds_up, parts_per_minute }
-import ./periods { Period, Terms }
+import ./periods { Period, Terms, are_unbroken }
 import ./policy { Policy }
 
 // `months` has the totals at the end of each month, and the last month ends with the last period.
 pub data Accrual { months: List<Totals>, ledger: Ledger }
 
-// The periods have to follow one another with no gap. Only the vacations are read from `events`.
+// Only the vacations are read from `events`.
 pub fn accrue(periods: [Period], events: [Event], policy: Policy) -> Accrual {
+  proved require are_unbroken(periods)
+
   claim every totals in result.months { adds_up(totals) }
 
   accrue_days(periods[0].first, terms_by_day(periods), events, policy)
@@ -24,9 +26,11 @@ pub proof fn cutting_changes_nothing(
   events: [Event],
   policy: Policy,
 ) {
+  require are_unbroken(periods)
   require at < periods.size and periods[at].first < day <= periods[at].last
   require recut == periods[..at] + halves(periods[at], day) + periods[at + 1..]
 
+  claim are_unbroken(recut)
   claim if accrue(periods, events, policy) returns whole {
     if accrue(recut, events, policy) returns cut { cut == whole }
   }

@@ -1,7 +1,7 @@
 // Runs both formulas on one history, and finds where and why their balances part.
 import time { Date, YearMonth }
 import ./accrual
-import ./history { Event, History }
+import ./history { Event, History, is_career }
 import ./ledger { Lot, Totals, adds_up }
 import ./old
 import ./periods { Period }
@@ -74,7 +74,9 @@ fn first_difference(by_old: [Totals], by_new: [Totals]) -> Size? {
 // the cause. This needs no knowledge of the old formula, and it passes over events that both
 // formulas treat alike.
 fn find_cause(events: [Event], policy: Policy, last_day: Date, actual: Both) -> Event {
-  for count in reverse 1..events.count(event => event.date <= last_day) {
+  proved require is_career(events)
+
+  for count in reverse 1..events.partition_point(event => event.date <= last_day) {
     kept = events[..count]
     replayed = last_month_of(
       old.monthly_totals(kept, policy, last_day),

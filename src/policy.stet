@@ -23,6 +23,13 @@ Policy is Json
 pub fn parse(text: [u8]) -> Policy { json.decode_strict<Policy>(text) }
 
 pub fn Policy.tier_after(self, years_of_service: Size) -> Tier {
+  // It's the highest tier that has been reached.
+  claim never panics
+  claim @tiers.has(result) and result.from_years <= years_of_service
+  claim every tier in @tiers {
+    tier.from_years <= result.from_years or tier.from_years > years_of_service
+  }
+
   @tiers.last_where(tier => tier.from_years <= years_of_service)
     else panic("the first tier is from 0 years")
 }
