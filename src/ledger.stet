@@ -28,16 +28,24 @@ pub type Ledger {
 }
   claim @earned == @taken + @expired + @lost_to_cap + @this_year + @carried.sum(lot => lot.minutes)
   claim 0 <= @spare_parts < parts_per_minute
+  claim @this_year >= 0 or every lot in @carried { lot.minutes == 0 }
   claim every at, lot in @carried {
     every older in 0..at { @carried[older].year < lot.year }
   }
+
+pub spec fn Ledger.balance(self) -> Int { @this_year + @carried.sum(lot => lot.minutes) }
+
+// What's left of the minutes that were carried over from this year or an earlier one.
+pub spec fn Ledger.left_from(self, year: Int) -> Int {
+  @carried.sum(lot => if lot.year <= year { lot.minutes } else { 0 })
+}
 
 pub fn Ledger.new() -> Ledger { Ledger {} }
 
 pub fn Ledger.remaining(self) -> Int { @this_year + @carried.sum(lot => lot.minutes) }
 
 pub fn Ledger.totals(self) -> Totals {
-  claim adds_up(result)
+  claim adds_up(result) and result.remaining == @balance()
 
   Totals {
     earned: @earned,
@@ -57,8 +65,8 @@ pub fn Ledger.earn(edit self, parts: Int, cap: Minutes) {
     == old @earned * parts_per_minute + old @spare_parts + parts
 
   // The cap never takes what's already there, and it only takes anything from a full balance.
-  claim (old self).remaining() <= @remaining() <= max(cap, (old self).remaining())
-  claim @lost_to_cap == old @lost_to_cap or @remaining() >= cap
+  claim (old self).balance() <= @balance() <= max(cap, (old self).balance())
+  claim @lost_to_cap == old @lost_to_cap or @balance() >= cap
   claim @carried == old @carried and @taken == old @taken and @expired == old @expired
 
   room = max(cap - @remaining(), 0)
@@ -72,7 +80,7 @@ pub fn Ledger.earn(edit self, parts: Int, cap: Minutes) {
 
 // Pays for vacation from the oldest minutes. Whatever the balance doesn't cover is an advance.
 pub fn Ledger.spend(edit self, minutes: Minutes) {
-  claim @taken == old @taken + minutes and @remaining() == (old self).remaining() - minutes
+  claim @taken == old @taken + minutes and @balance() == (old self).balance() - minutes
   claim @carried.size == (old @carried).size
   claim every at, lot in @carried {
     lot.year == (old @carried)[at].year and lot.minutes <= (old @carried)[at].minutes
@@ -87,6 +95,10 @@ pub fn Ledger.spend(edit self, minutes: Minutes) {
 
   claim if @this_year != old @this_year {
     every lot in @carried { lot.minutes == 0 }
+  }
+
+  claim every year: Int {
+    @left_from(year) == max((old self).left_from(year) - minutes, 0)
   }
 
   var unpaid = minutes
@@ -104,7 +116,9 @@ pub fn Ledger.spend(edit self, minutes: Minutes) {
 pub fn Ledger.close_year(edit self, year: time.Year) {
   require every lot in @carried { lot.year < year }
 
-  claim @totals() == (old self).totals()
+  claim @earned == old @earned and @taken == old @taken and @expired == old @expired
+  claim @lost_to_cap == old @lost_to_cap and @balance() == (old self).balance()
+  claim @left_from(year) == max(@balance(), 0)
 
   if @this_year > 0 {
     @carried.push(Lot { year, minutes: @this_year })
@@ -115,7 +129,7 @@ pub fn Ledger.close_year(edit self, year: time.Year) {
 // Writes off what's left of one year's carryover.
 pub fn Ledger.expire(edit self, year: Int) {
   claim @carried == (old @carried).filter(lot => lot.year != year) and @this_year == old @this_year
-  claim @expired - old @expired == (old self).remaining() - @remaining()
+  claim @expired - old @expired == (old self).balance() - @balance()
 
   @expired += @carried.sum(lot => if lot.year == year { lot.minutes } else { 0 })
   @carried.retain(lot => lot.year != year)

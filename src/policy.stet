@@ -36,13 +36,26 @@ pub fn Policy.tier_after(self, years_of_service: Size) -> Tier {
 
 pub fn Tier.cap(self, weekly: WeeklyMinutes) -> Size { weekly * @cap_days / workdays_per_week }
 
+// Says that a year's days expire at the end of this month, which is `carryover_months` after its
+// December.
+pub spec fn Policy.expires_in(self, year: Int, month: time.YearMonth) -> Bool {
+  month.year * 12 + month.month == year * 12 + 12 + @carryover_months
+}
+
 // Returns the last day on which a year's vacation can be taken, or none if that's after 9999.
 pub fn Policy.last_day_for(self, year: time.Year) -> time.Date? {
+  claim every day: time.Date {
+    (result == day)
+      == (@expires_in(year, day.year_month()) and day.day == time.month_length(day.year, day.month))
+  }
+
   time.YearMonth { year, month: 12 }.plus_months(@carryover_months)?.last_day()
 }
 
 // Returns the year whose unused days expire when this month ends, if there is one.
 pub fn Policy.year_expiring(self, month: time.YearMonth) -> time.Year? {
+  claim every year: time.Year { (result == year) == @expires_in(year, month) }
+
   start = try month.plus_months(-Int(@carryover_months))
   if start.month == 12 { start.year } else { none }
 }
