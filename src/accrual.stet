@@ -1,18 +1,36 @@
 // The new formula, which earns vacation day by day, on the terms of each day's period.
 import time { Date, DayNumber }
-import ./history { Event }
-import ./ledger { Ledger, Totals, adds_up, parts_per_minute }
+import ./diary { Day }
+import ./history { Event, is_career }
+import ./ledger { Ledger, Minutes, Totals, adds_up, parts_per_minute }
 import ./periods { Period, Terms, are_unbroken }
 import ./policy { Policy }
 
 // `months` has the totals at the end of each month, and the last month ends with the last period.
-pub data Accrual { months: List<Totals>, ledger: Ledger }
+pub data Accrual { months: List<Totals>, ledger: Ledger, diary: ProofOnly<List<Day>> }
 
 // Only the vacations are read from `events`.
 pub fn accrue(periods: [Period], events: [Event], policy: Policy) -> Accrual {
   proved require are_unbroken(periods)
+  proved require is_career(events) and events[0].date.day_number() == periods[0].first
 
   claim every totals in result.months { adds_up(totals) }
+
+  // The diary has each day of the periods once, in order, with its period's terms.
+  claim result.diary.size == periods[periods.size - 1].last - periods[0].first + 1
+  claim every at, day in result.diary { time.epoch_day(day.date) == periods[0].first + at }
+  claim every period in periods {
+    every day in period.first..=period.last {
+      result.diary[day - periods[0].first].terms == period.terms
+    }
+  }
+
+  // Every day of the career keeps the rules.
+  claim every day in result.diary { day.taken == diary.vacation_on(day.date, events) }
+  claim every at, day in result.diary { diary.earns_in_full(result.diary[..at], day) }
+  claim every at, day in result.diary { diary.keeps_to_the_cap(result.diary[..at], day) }
+
+  proof days_are_in_place(periods)
 
   accrue_days(periods[0].first, terms_by_day(periods), events, policy)
 }
@@ -27,6 +45,7 @@ pub proof fn cutting_changes_nothing(
   policy: Policy,
 ) {
   require are_unbroken(periods)
+  require is_career(events) and events[0].date.day_number() == periods[0].first
   require at < periods.size and periods[at].first < day <= periods[at].last
   require recut == periods[..at] + halves(periods[at], day) + periods[at + 1..]
 
@@ -58,6 +77,24 @@ proof fn days_join(a: [Period], b: [Period], c: [Period]) {
   claim days_of(a + b + c) == days_of(a) + days_of(b) + days_of(c)
 }
 
+proof fn days_are_in_place(periods: [Period]) {
+  require are_unbroken(periods)
+
+  claim days_of(periods).size == periods[periods.size - 1].last - periods[0].first + 1
+  claim every period in periods {
+    periods[0].first <= period.first
+      and period.last <= periods[periods.size - 1].last
+      and every day in period.first..=period.last {
+        days_of(periods)[day - periods[0].first] == period.terms
+      }
+  }
+
+  last = periods[periods.size - 1]
+  prove days_of(periods)
+    == days_of(periods[..periods.size - 1]) + List.filled(last.days(), last.terms)
+  if periods.size > 1 { days_are_in_place(periods[..periods.size - 1]) }
+}
+
 fn terms_by_day(periods: [Period]) -> List<Terms> {
   claim result == days_of(periods)
 
@@ -65,26 +102,126 @@ fn terms_by_day(periods: [Period]) -> List<Terms> {
 }
 
 fn accrue_days(first: DayNumber, days: [Terms], events: [Event], policy: Policy) -> Accrual {
+  proved require is_career(events) and events[0].date.day_number() == first
+
   claim every totals in result.months { adds_up(totals) }
-
-  var ledger = Ledger(), months = List<Totals>(), next_event = 0
-  for offset, terms in days {
-    date = Date.from_day_number(first + offset)
-    month_length = time.days_in_month(date.year, date.month)
-
-    // Vacation comes first, so that it makes room under the cap for the day's earnings.
-    while events.get(next_event) is some(event) and event.date <= date {
-      ledger.spend(event.minutes_taken())
-      next_event += 1
-    }
-
-    ledger.earn(daily_parts(terms, month_length), terms.tier.cap(terms.weekly))
-    if date.day == month_length { end_month(edit ledger, date.year_month(), policy) }
-    if date.day == month_length or offset == days.size - 1 { months.push(ledger.totals()) }
+  claim result.diary.size == days.size
+  claim every at, day in result.diary {
+    time.epoch_day(day.date) == first + at and day.terms == days[at]
   }
 
-  Accrual { months, ledger }
+  claim every at, day in result.diary { follows_the_rules(result.diary[..at], day, events) }
+
+  var ledger = Ledger(), months = List<Totals>(), next_event = 0
+  spec var past: [Day] = []
+  for offset, terms in days {
+    invariant past.size == offset
+    invariant every at, day in past {
+      time.epoch_day(day.date) == first + at and day.terms == days[at]
+    }
+
+    invariant every at, day in past { follows_the_rules(past[..at], day, events) }
+    invariant is_ledger_of(ledger, past)
+    invariant 0 <= next_event <= events.size
+    invariant every at, event in events {
+      (at < next_event) == (time.epoch_day(event.date) < first + offset)
+    }
+
+    date = Date.from_day_number(first + offset)
+    proof time.date_round_trip_from_day(first + offset)
+    vacation = vacation_on(date, events, edit next_event)
+
+    spec opening = ledger
+    accrue_day(edit ledger, date, terms, vacation, policy)
+    spec today = day_between(opening, ledger, date, terms)
+    prove follows_the_rules(past, today, events)
+    spec past = past + [today]
+
+    if is_month_end(date) or offset == days.size - 1 { months.push(ledger.totals()) }
+  }
+
+  Accrual { months, ledger, diary: proof_only(past) }
 }
+
+spec fn follows_the_rules(earlier: [Day], day: Day, events: [Event]) -> Bool {
+  day.taken == diary.vacation_on(day.date, events)
+    and diary.earns_in_full(earlier, day)
+    and diary.keeps_to_the_cap(earlier, day)
+}
+
+spec fn is_ledger_of(ledger: Ledger, past: [Day]) -> Bool {
+  ledger.earned == past.sum(day => day.earned)
+    and ledger.taken == past.sum(day => day.taken)
+    and ledger.expired == past.sum(day => day.expired)
+    and ledger.lost_to_cap == past.sum(day => day.lost_to_cap)
+    and ledger.balance() == diary.balance(past)
+    and ledger.earned * parts_per_minute + ledger.spare_parts
+      == past.sum(day => diary.exact_parts(day.terms, day.date))
+}
+
+spec fn day_between(opening: Ledger, closing: Ledger, date: Date, terms: Terms) -> Day {
+  Day {
+    date,
+    terms,
+    earned: closing.earned - opening.earned,
+    taken: closing.taken - opening.taken,
+    expired: closing.expired - opening.expired,
+    lost_to_cap: closing.lost_to_cap - opening.lost_to_cap,
+  }
+}
+
+// Adds up the day's vacations, and moves `next_event` on to the first event of a later day.
+fn vacation_on(date: Date, events: [Event], edit next_event: Int) -> Minutes {
+  proved require is_career(events) and 0 <= next_event <= events.size
+  proved require every at, event in events { (at < next_event) == (event.date < date) }
+
+  claim 0 <= next_event <= events.size
+  claim every at, event in events { (at < next_event) == (event.date <= date) }
+  claim result == diary.vacation_on(date, events)
+
+  var minutes = 0
+  while events.get(next_event) is some(event) and event.date <= date {
+    invariant old next_event <= next_event <= events.size
+    invariant every at in 0..next_event { events[at].date <= date }
+    invariant minutes == diary.vacation_on(date, events[..next_event])
+
+    minutes += event.minutes_taken()
+    next_event += 1
+  }
+
+  prove diary.vacation_on(date, events[next_event..]) == 0
+  minutes
+}
+
+fn accrue_day(edit ledger: Ledger, date: Date, terms: Terms, vacation: Minutes, policy: Policy) {
+  claim ledger.taken == old ledger.taken + vacation
+  claim ledger.earned * parts_per_minute + ledger.spare_parts
+    == old ledger.earned * parts_per_minute
+      + old ledger.spare_parts
+      + diary.exact_parts(terms, date)
+  claim ledger.earned >= old ledger.earned
+  claim ledger.lost_to_cap - old ledger.lost_to_cap == min(
+    max(
+      (old ledger).balance()
+        - vacation
+        + ledger.earned
+        - old ledger.earned
+        - terms.weekly * terms.tier.cap_days / 5,
+      0,
+    ),
+    ledger.earned - old ledger.earned,
+  )
+
+  // Vacation comes first, so that it makes room under the cap for the day's earnings.
+  if vacation > 0 { ledger.spend(vacation) }
+  ledger.earn(
+    daily_parts(terms, time.days_in_month(date.year, date.month)),
+    terms.tier.cap(terms.weekly),
+  )
+  if is_month_end(date) { end_month(edit ledger, date.year_month(), policy) }
+}
+
+fn is_month_end(date: Date) -> Bool { date.day == time.days_in_month(date.year, date.month) }
 
 // Returns what one calendar day earns, in parts of a minute.
 fn daily_parts(terms: Terms, month_length: Int) -> Int {

@@ -1,0 +1,58 @@
+// The rules of the new formula, stated for a whole career. A diary has what happened on each day
+// from the hire on. Only proofs keep one, and `accrual.accrue` claims that it follows these rules.
+import time { Date }
+import ./history { Event }
+import ./ledger { parts_per_minute }
+import ./periods { Terms }
+
+// The minutes are this day's alone.
+pub spec data Day {
+  date: Date,
+  terms: Terms,
+  earned: Int,
+  taken: Int,
+  expired: Int,
+  lost_to_cap: Int,
+}
+
+pub spec fn balance(diary: [Day]) -> Int {
+  diary.sum(day => day.earned - day.taken - day.expired - day.lost_to_cap)
+}
+
+pub spec fn vacation_on(date: Date, events: [Event]) -> Int {
+  events.sum(event => if event.date == date and event.change is :vacation(minutes) {
+    minutes
+  } else {
+    0
+  })
+}
+
+// Rounding never costs a minute. The minutes earned so far are the exact earnings of all the days
+// together, less the part of a minute that's left over.
+pub spec fn earns_in_full(earlier: [Day], day: Day) -> Bool {
+  earlier.sum(each => each.earned) + day.earned
+    == (earlier.sum(each => exact_parts(each.terms, each.date)) + exact_parts(day.terms, day.date))
+      / parts_per_minute
+}
+
+// Twelve whole months earn exactly the year's days, each of which is a fifth of a week.
+pub spec fn exact_parts(terms: Terms, date: Date) -> Int {
+  claim result >= 0
+  claim result * time.month_length(date.year, date.month) * 12 * 5
+    == if terms.is_on_leave {
+      0
+    } else {
+      terms.tier.days_per_year * terms.weekly * parts_per_minute
+    }
+
+  if terms.is_on_leave { return 0 }
+  terms.tier.days_per_year * terms.weekly
+    * (parts_per_minute / (5 * 12 * time.month_length(date.year, date.month)))
+}
+
+// The cap takes only from the day's earnings, and only what wouldn't fit under it.
+pub spec fn keeps_to_the_cap(earlier: [Day], day: Day) -> Bool {
+  cap = day.terms.weekly * day.terms.tier.cap_days / 5
+  excess = balance(earlier) - day.taken + day.earned - cap
+  0 <= day.lost_to_cap <= day.earned and day.lost_to_cap == min(max(excess, 0), day.earned)
+}
