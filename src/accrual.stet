@@ -1,4 +1,6 @@
 // The new formula, which earns vacation day by day, on the terms of each day's period.
+part proofs/accrual
+
 import time { Date, DayNumber }
 import ./diary { Day }
 import ./history { Event, is_career }
@@ -28,7 +30,11 @@ pub fn accrue(periods: [Period], events: [Event], policy: Policy) -> Accrual {
   // Every day of the career keeps the rules.
   claim every day in result.diary { day.taken == diary.vacation_on(day.date, events) }
   claim every at, day in result.diary { diary.earns_in_full(result.diary[..at], day) }
-  claim every at, day in result.diary { diary.keeps_to_the_cap(result.diary[..at], day) }
+  claim every at, day in result.diary {
+    diary.keeps_to_the_cap(diary.balance(result.diary[..at]), day)
+  }
+
+  claim every at, day in result.diary { diary.expires_on_time(result.diary[..at], day, policy) }
 
   proof days_are_in_place(periods)
 
@@ -69,32 +75,6 @@ spec fn halves(whole: Period, day: DayNumber) -> [Period] {
   }
 }
 
-spec fn days_of(periods: [Period]) -> [Terms] {
-  periods.flat_map(period => List.filled(period.days(), period.terms))
-}
-
-proof fn days_join(a: [Period], b: [Period], c: [Period]) {
-  claim days_of(a + b + c) == days_of(a) + days_of(b) + days_of(c)
-}
-
-proof fn days_are_in_place(periods: [Period]) {
-  require are_unbroken(periods)
-
-  claim days_of(periods).size == periods[periods.size - 1].last - periods[0].first + 1
-  claim every period in periods {
-    periods[0].first <= period.first
-      and period.last <= periods[periods.size - 1].last
-      and every day in period.first..=period.last {
-        days_of(periods)[day - periods[0].first] == period.terms
-      }
-  }
-
-  last = periods[periods.size - 1]
-  prove days_of(periods)
-    == days_of(periods[..periods.size - 1]) + List.filled(last.days(), last.terms)
-  if periods.size > 1 { days_are_in_place(periods[..periods.size - 1]) }
-}
-
 fn terms_by_day(periods: [Period]) -> List<Terms> {
   claim result == days_of(periods)
 
@@ -110,18 +90,28 @@ fn accrue_days(first: DayNumber, days: [Terms], events: [Event], policy: Policy)
     time.epoch_day(day.date) == first + at and day.terms == days[at]
   }
 
-  claim every at, day in result.diary { follows_the_rules(result.diary[..at], day, events) }
+  claim every at, day in result.diary { follows_the_rules(result.diary[..at], day, events, policy) }
 
   var ledger = Ledger(), months = List<Totals>(), next_event = 0
   spec var past: [Day] = []
+  spec var months_ended = months_before(time.date_of_epoch_day(first))
   for offset, terms in days {
     invariant past.size == offset
     invariant every at, day in past {
       time.epoch_day(day.date) == first + at and day.terms == days[at]
     }
 
-    invariant every at, day in past { follows_the_rules(past[..at], day, events) }
+    invariant every at, day in past { follows_the_rules(past[..at], day, events, policy) }
     invariant is_ledger_of(ledger, past)
+    invariant offset == days.size
+      or first + offset > 2_932_896
+      or months_ended == months_before(time.date_of_epoch_day(first + offset))
+    invariant every day in past { months_before(day.date) <= months_ended }
+    invariant has_live_lots(ledger, months_ended, policy)
+    invariant every year: time.Year {
+      if (year + 1) * 12 <= months_ended { ledger.left_from(year) == diary.left_from(year, past) }
+    }
+
     invariant 0 <= next_event <= events.size
     invariant every at, event in events {
       (at < next_event) == (time.epoch_day(event.date) < first + offset)
@@ -134,40 +124,16 @@ fn accrue_days(first: DayNumber, days: [Terms], events: [Event], policy: Policy)
     spec opening = ledger
     accrue_day(edit ledger, date, terms, vacation, policy)
     spec today = day_between(opening, ledger, date, terms)
-    prove follows_the_rules(past, today, events)
+    proof old_years_carry_on(opening, ledger, past, today, policy)
+    prove follows_the_rules(past, today, events, policy)
     spec past = past + [today]
+    spec months_ended = months_ended_by(date)
+    proof next_day(first + offset)
 
     if is_month_end(date) or offset == days.size - 1 { months.push(ledger.totals()) }
   }
 
   Accrual { months, ledger, diary: proof_only(past) }
-}
-
-spec fn follows_the_rules(earlier: [Day], day: Day, events: [Event]) -> Bool {
-  day.taken == diary.vacation_on(day.date, events)
-    and diary.earns_in_full(earlier, day)
-    and diary.keeps_to_the_cap(earlier, day)
-}
-
-spec fn is_ledger_of(ledger: Ledger, past: [Day]) -> Bool {
-  ledger.earned == past.sum(day => day.earned)
-    and ledger.taken == past.sum(day => day.taken)
-    and ledger.expired == past.sum(day => day.expired)
-    and ledger.lost_to_cap == past.sum(day => day.lost_to_cap)
-    and ledger.balance() == diary.balance(past)
-    and ledger.earned * parts_per_minute + ledger.spare_parts
-      == past.sum(day => diary.exact_parts(day.terms, day.date))
-}
-
-spec fn day_between(opening: Ledger, closing: Ledger, date: Date, terms: Terms) -> Day {
-  Day {
-    date,
-    terms,
-    earned: closing.earned - opening.earned,
-    taken: closing.taken - opening.taken,
-    expired: closing.expired - opening.expired,
-    lost_to_cap: closing.lost_to_cap - opening.lost_to_cap,
-  }
 }
 
 // Adds up the day's vacations, and moves `next_event` on to the first event of a later day.
@@ -194,30 +160,22 @@ fn vacation_on(date: Date, events: [Event], edit next_event: Int) -> Minutes {
 }
 
 fn accrue_day(edit ledger: Ledger, date: Date, terms: Terms, vacation: Minutes, policy: Policy) {
+  proved require has_live_lots(ledger, months_before(date), policy)
+
+  claim has_live_lots(ledger, months_ended_by(date), policy)
+  claim moves_old_years(old ledger, ledger, day_between(old ledger, ledger, date, terms), policy)
   claim ledger.taken == old ledger.taken + vacation
-  claim ledger.earned * parts_per_minute + ledger.spare_parts
-    == old ledger.earned * parts_per_minute
-      + old ledger.spare_parts
-      + diary.exact_parts(terms, date)
-  claim ledger.earned >= old ledger.earned
-  claim ledger.lost_to_cap - old ledger.lost_to_cap == min(
-    max(
-      (old ledger).balance()
-        - vacation
-        + ledger.earned
-        - old ledger.earned
-        - terms.weekly * terms.tier.cap_days / 5,
-      0,
-    ),
-    ledger.earned - old ledger.earned,
-  )
+  claim exact_earnings(ledger) == exact_earnings(old ledger) + diary.exact_parts(terms, date)
+  claim diary.keeps_to_the_cap((old ledger).balance(), day_between(old ledger, ledger, date, terms))
 
   // Vacation comes first, so that it makes room under the cap for the day's earnings.
   if vacation > 0 { ledger.spend(vacation) }
-  ledger.earn(
-    daily_parts(terms, time.days_in_month(date.year, date.month)),
-    terms.tier.cap(terms.weekly),
-  )
+  month_length = time.days_in_month(date.year, date.month)
+  ledger.earn(daily_parts(terms, month_length), terms.tier.cap(terms.weekly))
+  prove every year in 0..date.year {
+    ledger.left_from(year) == max((old ledger).left_from(year) - vacation, 0)
+  }
+
   if is_month_end(date) { end_month(edit ledger, date.year_month(), policy) }
 }
 

@@ -4,6 +4,7 @@ import time { Date }
 import ./history { Event }
 import ./ledger { parts_per_minute }
 import ./periods { Terms }
+import ./policy { Policy }
 
 // The minutes are this day's alone.
 pub spec data Day {
@@ -51,8 +52,40 @@ pub spec fn exact_parts(terms: Terms, date: Date) -> Int {
 }
 
 // The cap takes only from the day's earnings, and only what wouldn't fit under it.
-pub spec fn keeps_to_the_cap(earlier: [Day], day: Day) -> Bool {
+pub spec fn keeps_to_the_cap(opening_balance: Int, day: Day) -> Bool {
   cap = day.terms.weekly * day.terms.tier.cap_days / 5
-  excess = balance(earlier) - day.taken + day.earned - cap
+  excess = opening_balance - day.taken + day.earned - cap
   0 <= day.lost_to_cap <= day.earned and day.lost_to_cap == min(max(excess, 0), day.earned)
+}
+
+// Nothing expires except at the end of a year's last day. What expires then is what's left of that
+// year's days, and no more.
+pub spec fn expires_on_time(earlier: [Day], day: Day, policy: Policy) -> Bool {
+  day.expired
+    == if year_ending_on(day.date, policy) is some(year) {
+      left_from(year, earlier + [Day { ..day, expired: 0 }])
+    } else {
+      0
+    }
+}
+
+// Returns the year whose days can't be taken after this one, if there is one.
+pub spec fn year_ending_on(date: Date, policy: Policy) -> Int? {
+  claim every year: time.Year {
+    (result == Int(year)) == (is_month_end(date) and policy.expires_in(year, date.year_month()))
+  }
+
+  months = date.year * 12 + date.month - policy.carryover_months
+  if is_month_end(date) and months >= 12 and months % 12 == 0 { months / 12 - 1 } else { none }
+}
+
+// What's left of the days from this year and earlier ones. The oldest days are spent first, so
+// everything that has been taken or has expired came out of these, for as long as they lasted.
+pub spec fn left_from(year: Int, diary: [Day]) -> Int {
+  credited = diary.sum(day => if day.date.year <= year { day.earned - day.lost_to_cap } else { 0 })
+  max(credited - diary.sum(day => day.taken + day.expired), 0)
+}
+
+pub spec fn is_month_end(date: Date) -> Bool {
+  date.day == time.month_length(date.year, date.month)
 }

@@ -119,6 +119,7 @@ pub fn Ledger.close_year(edit self, year: time.Year) {
   claim @earned == old @earned and @taken == old @taken and @expired == old @expired
   claim @lost_to_cap == old @lost_to_cap and @balance() == (old self).balance()
   claim @left_from(year) == max(@balance(), 0)
+  claim every earlier in 0..year { @left_from(earlier) == (old self).left_from(earlier) }
 
   if @this_year > 0 {
     @carried.push(Lot { year, minutes: @this_year })
@@ -130,6 +131,13 @@ pub fn Ledger.close_year(edit self, year: time.Year) {
 pub fn Ledger.expire(edit self, year: Int) {
   claim @carried == (old @carried).filter(lot => lot.year != year) and @this_year == old @this_year
   claim @expired - old @expired == (old self).balance() - @balance()
+
+  // If no older year is left, that's all that goes, and later years keep what they had.
+  claim if every lot in old @carried { lot.year >= year } {
+    @expired - old @expired == (old self).left_from(year) and every other: Int {
+      @left_from(other) == max((old self).left_from(other) - (old self).left_from(year), 0)
+    }
+  }
 
   @expired += @carried.sum(lot => if lot.year == year { lot.minutes } else { 0 })
   @carried.retain(lot => lot.year != year)
