@@ -2,7 +2,7 @@
 part proofs/accrual
 
 import time { Date, DayNumber }
-import ./diary { Day }
+import ./diary { Day, months_before }
 import ./history { Event, is_career }
 import ./ledger { Ledger, Minutes, Totals, adds_up, parts_per_minute }
 import ./periods { Period, Terms, are_unbroken }
@@ -36,9 +36,29 @@ pub fn accrue(periods: [Period], events: [Event], policy: Policy) -> Accrual {
 
   claim every at, day in result.diary { diary.expires_on_time(result.diary[..at], day, policy) }
 
+  // The figures that leave here are the diary's.
+  claim reports_the_diary(result, policy)
+
   proof days_are_in_place(periods)
 
   accrue_days(periods[0].first, terms_by_day(periods), events, policy)
+}
+
+// There are totals for each calendar month of the diary, and the last are those of all its days.
+// The carryover is what the diary leaves of each year that has ended, and none is past its date.
+pub spec fn reports_the_diary(accrued: Accrual, policy: Policy) -> Bool {
+  Accrual { months, ledger, diary: days } = accrued
+  if days.size == 0 or months.size == 0 { return false }
+  (first, last) = (days[0].date, days[days.size - 1].date)
+  months.size == months_before(last) - months_before(first) + 1
+    and diary.are_monthly_totals_of(months, months_before(first), days)
+    and diary.are_totals_of(months[months.size - 1], days)
+    and has_live_lots(ledger, months_ended_by(last), policy)
+    and every year: time.Year {
+      if (year + 1) * 12 <= months_ended_by(last) {
+        ledger.left_from(year) == diary.left_from(year, days)
+      }
+    }
 }
 
 // Cutting any period in two, on any of its days, changes nothing in the result.
@@ -83,8 +103,10 @@ fn terms_by_day(periods: [Period]) -> List<Terms> {
 
 fn accrue_days(first: DayNumber, days: [Terms], events: [Event], policy: Policy) -> Accrual {
   proved require is_career(events) and events[0].date.day_number() == first
+  proved require days.size > 0
 
   claim every totals in result.months { adds_up(totals) }
+  claim reports_the_diary(result, policy)
   claim result.diary.size == days.size
   claim every at, day in result.diary {
     time.epoch_day(day.date) == first + at and day.terms == days[at]
@@ -94,7 +116,8 @@ fn accrue_days(first: DayNumber, days: [Terms], events: [Event], policy: Policy)
 
   var ledger = Ledger(), months = List<Totals>(), next_event = 0
   spec var past: [Day] = []
-  spec var months_ended = months_before(time.date_of_epoch_day(first))
+  spec first_month = months_before(time.date_of_epoch_day(first))
+  spec var months_ended = first_month
   for offset, terms in days {
     invariant past.size == offset
     invariant every at, day in past {
@@ -112,6 +135,18 @@ fn accrue_days(first: DayNumber, days: [Terms], events: [Event], policy: Policy)
       if (year + 1) * 12 <= months_ended { ledger.left_from(year) == diary.left_from(year, past) }
     }
 
+    invariant offset == 0 or months_ended == months_ended_by(past[offset - 1].date)
+    invariant offset == 0 or months_before(past[0].date) == first_month
+    invariant months.size
+      == if offset < days.size {
+        months_ended - first_month
+      } else {
+        months_before(past[offset - 1].date) - first_month + 1
+      }
+
+    invariant diary.are_monthly_totals_of(months, first_month, past)
+
+    invariant offset < days.size or diary.are_totals_of(months[months.size - 1], past)
     invariant 0 <= next_event <= events.size
     invariant every at, event in events {
       (at < next_event) == (time.epoch_day(event.date) < first + offset)
@@ -126,11 +161,16 @@ fn accrue_days(first: DayNumber, days: [Terms], events: [Event], policy: Policy)
     spec today = day_between(opening, ledger, date, terms)
     proof old_years_carry_on(opening, ledger, past, today, policy)
     prove follows_the_rules(past, today, events, policy)
+    proof earlier_months_are_settled(months, first_month, past, today)
     spec past = past + [today]
     spec months_ended = months_ended_by(date)
     proof next_day(first + offset)
 
-    if is_month_end(date) or offset == days.size - 1 { months.push(ledger.totals()) }
+    if is_month_end(date) or offset == days.size - 1 {
+      totals = ledger.totals()
+      proof month_is_added(months, totals, first_month, past)
+      months.push(totals)
+    }
   }
 
   Accrual { months, ledger, diary: proof_only(past) }

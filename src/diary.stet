@@ -2,7 +2,7 @@
 // from the hire on. Only proofs keep one, and `accrual.accrue` claims that it follows these rules.
 import time { Date }
 import ./history { Event }
-import ./ledger { parts_per_minute }
+import ./ledger { Totals, parts_per_minute }
 import ./periods { Terms }
 import ./policy { Policy }
 
@@ -18,6 +18,28 @@ pub spec data Day {
 
 pub spec fn balance(diary: [Day]) -> Int {
   diary.sum(day => day.earned - day.taken - day.expired - day.lost_to_cap)
+}
+
+pub spec fn are_totals_of(totals: Totals, diary: [Day]) -> Bool {
+  totals.earned == diary.sum(day => day.earned)
+    and totals.taken == diary.sum(day => day.taken)
+    and totals.expired == diary.sum(day => day.expired)
+    and totals.lost_to_cap == diary.sum(day => day.lost_to_cap)
+    and totals.remaining == balance(diary)
+}
+
+// Months are counted from the start of the year 0.
+pub spec fn months_before(date: Date) -> Int { date.year * 12 + date.month - 1 }
+
+// Says that these are the running totals at the end of each month, from `first_month` on.
+pub spec fn are_monthly_totals_of(months: [Totals], first_month: Int, diary: [Day]) -> Bool {
+  every at, totals in months {
+    are_totals_of(totals, through_month(first_month + at, diary))
+  }
+}
+
+pub spec fn through_month(month: Int, diary: [Day]) -> [Day] {
+  diary.filter(day => months_before(day.date) <= month)
 }
 
 pub spec fn vacation_on(date: Date, events: [Event]) -> Int {

@@ -59,9 +59,6 @@ spec fn day_between(opening: Ledger, closing: Ledger, date: Date, terms: Terms) 
   }
 }
 
-// Months are counted from the start of the year 0.
-spec fn months_before(date: Date) -> Int { date.year * 12 + date.month - 1 }
-
 spec fn months_ended_by(date: Date) -> Int { months_before(date) + Int(diary.is_month_end(date)) }
 
 // Each lot is from a year that has ended, and hasn't expired yet.
@@ -133,4 +130,26 @@ proof fn next_day(number: DayNumber) {
   } else if date.year < 9999 {
     time.epoch_day_round_trip(Date { year: date.year + 1, month: 1, day: 1 })
   }
+}
+
+proof fn earlier_months_are_settled(months: [Totals], first_month: Int, past: [Day], today: Day) {
+  require diary.are_monthly_totals_of(months, first_month, past)
+  require first_month + months.size <= months_before(today.date)
+
+  claim diary.are_monthly_totals_of(months, first_month, past + [today])
+
+  prove every at in 0..months.size {
+    diary.through_month(first_month + at, past + [today])
+      == diary.through_month(first_month + at, past)
+  }
+}
+
+proof fn month_is_added(months: [Totals], totals: Totals, first_month: Int, past: [Day]) {
+  require diary.are_monthly_totals_of(months, first_month, past)
+    and diary.are_totals_of(totals, past)
+  require every day in past { months_before(day.date) <= first_month + months.size }
+
+  claim diary.are_monthly_totals_of(months + [totals], first_month, past)
+
+  prove diary.through_month(first_month + months.size, past) == past
 }
