@@ -137,22 +137,18 @@ fn gaps(events: [Event], policy: Policy, day: Date) -> List<Int> {
   by_month(events, policy, day).map(month => month.by_new.remaining - month.by_old.remaining)
 }
 
+fn gaps_in_earnings(events: [Event], policy: Policy, day: Date) -> List<Int> {
+  by_month(events, policy, day).map(month => month.by_new.earned - month.by_old.earned)
+}
+
 fn forfeits_nothing(events: [Event], policy: Policy, day: Date) -> Bool {
   by_month(events, policy, day).all(month => {
     [month.by_old, month.by_new].all(totals => totals.expired == 0 and totals.lost_to_cap == 0)
   })
 }
 
-// This judges by the balances alone, as an employee would, and not by the figures that the search
-// compares.
-test "the event that's named is the one that made the balances differ" (drawn: Career, seed: u64) {
-  (career, has_limits) = (each(drawn, careers.busy(seed)), each(true, false))
-  var policy = career.policy()
-  if not has_limits {
-    tiers = policy.tiers.map(tier => Tier { ..tier, cap_days: 65_535 })
-    policy = Policy { tiers, carryover_months: 600 }
-  }
-
+// This judges by what would have become of the balances, as an employee would.
+fn check_cause(career: Career, policy: Policy) {
   found = compare(career.history(), policy, career.as_of()).parting else return
   day = if found.month == career.as_of().year_month() {
     career.as_of()
@@ -173,7 +169,12 @@ test "the event that's named is the one that made the balances differ" (drawn: C
     if with_it != gaps(events[..first] + events[end..count], policy, day) { has_mattered = true }
   }
 
+  // Or else it cost earnings that the cap would have taken in its place, but that it really didn't.
+  Both { by_old, by_new } = found.figures
   expect has_mattered
+    or (by_old.lost_to_cap == by_new.lost_to_cap
+      and gaps_in_earnings(events, policy, day)
+        != gaps_in_earnings(events[..first] + events[end..], policy, day))
 
   // The events before it hadn't already parted the balances in that month. Later events can undo
   // a difference in what expires or is lost, so this is only sure where neither happens.
@@ -181,6 +182,36 @@ test "the event that's named is the one that made the balances differ" (drawn: C
     before = gaps(events[..first], policy, day)
     expect before.find_where(gap => gap != 0) != before.size - 1
   }
+}
+
+test "the event that's named is the one that made the balances differ" (drawn: Career, seed: u64) {
+  career = each(drawn, careers.busy(seed))
+  tiers = career.policy().tiers.map(tier => Tier { ..tier, cap_days: 65_535 })
+  check_cause(career, each(career.policy(), Policy { tiers, carryover_months: 600 }))
+}
+
+test "a leave is named for what it cost, even if the cap would have taken that instead" {
+  steps: careers.Steps = [
+    (:year, :vacation(0)),
+    (:day, :hours(:tiny)),
+    (:day, :leave_or_return),
+    (:week, :vacation(0)),
+    (:week, :leave_or_return),
+    (:week, :vacation(40)),
+  ]
+
+  career = Career {
+    hired_after: 0,
+    week: :full,
+    steps,
+    last_gap: :month_end,
+    carryover_months: 2,
+    cap_days: 27,
+  }
+
+  expect compare(career.history(), career.policy(), career.as_of()).parting?.cause
+    == on("2024-11-02", :leave)
+  check_cause(career, career.policy())
 }
 
 test "a cut in hours isn't named if vacation used up what the old cap would have taken" {
