@@ -1,7 +1,7 @@
 // Runs both formulas on one history, and finds where and why their balances part.
 import time { Date, YearMonth }
 import ./accrual
-import ./history { Event, History, is_career }
+import ./history { Event, History, is_career, is_timeline }
 import ./ledger { Lot, Totals, adds_up }
 import ./old
 import ./periods { Period }
@@ -28,21 +28,49 @@ pub fn compare(history: History, policy: Policy, as_of: Date) -> Comparison {
     result.totals.by_old.remaining == result.totals.by_new.remaining
   }
 
-  events = old.timeline(history, as_of)
+  // Both formulas run on this employee's whole timeline, and what's reported is what they gave.
+  claim before old.timeline(given, day) { given == history and day == as_of }
+  claim if succeeds {
+    result.employee == history.employee and any old.timeline(_, _) returned events {
+      any compare_timeline(_, timeline, rules, day) returned compared {
+        timeline == events and rules == policy and day == as_of and compared == result
+      }
+    }
+  }
+
+  compare_timeline(history.employee, old.timeline(history, as_of), policy, as_of)
+}
+
+fn compare_timeline(employee: Str, events: [Event], policy: Policy, as_of: Date) -> Comparison {
+  proved require is_timeline(events, as_of)
+
+  claim if succeeds {
+    result.employee == employee and adds_up(result.totals.by_new)
+  }
+
+  claim if succeeds and result.parting is none {
+    result.totals.by_old.remaining == result.totals.by_new.remaining
+  }
+
+  claim if succeeds { result.periods == periods.cut(events, policy, as_of) }
+  claim if succeeds and accrual.accrue(result.periods, events, policy) returns accrued {
+    accrued.months.last() == result.totals.by_new
+      and accrued.ledger.carried == result.carried
+      and any old.monthly_totals(timeline, rules, day) returned old_months {
+        timeline == events
+          and rules == policy
+          and day == as_of
+          and old_months.last() == result.totals.by_old
+          and is_first_parting(result.parting, events, old_months, accrued.months)
+      }
+  }
+
   cut = periods.cut(events, policy, as_of)
   accrued = accrual.accrue(cut, events, policy)
   old_months = old.monthly_totals(events, policy, as_of)
-
-  var parting: Parting? = none
-  if first_difference(old_months, accrued.months) is some(at) {
-    month = events[0].date.year_month().plus_months(at) else panic("it's no later than as_of")
-    figures = last_month_of(old_months[..at + 1], accrued.months[..at + 1])
-    last_day = if month == as_of.year_month() { as_of } else { month.last_day() }
-    parting = Parting { month, cause: find_cause(events, policy, last_day, figures), figures }
-  }
-
+  parting = find_parting(events, policy, as_of, old_months, accrued.months)
   Comparison {
-    employee: history.employee,
+    employee,
     periods: cut,
     totals: Both {
       by_old: old_months[old_months.size - 1],
@@ -51,6 +79,55 @@ pub fn compare(history: History, policy: Policy, as_of: Date) -> Comparison {
     carried: accrued.ledger.carried,
     parting,
   }
+}
+
+// Says that the parting is in the first month whose balances differ, counting from the month of the
+// hire, and that its cause had happened by the end of that month.
+spec fn is_first_parting(
+  found: Parting?,
+  events: [Event],
+  by_old: [Totals],
+  by_new: [Totals],
+) -> Bool {
+  if events.size == 0 or by_old.size != by_new.size { return false }
+  parting = found
+    else return every at, totals in by_old { totals.remaining == by_new[at].remaining }
+  agreed = events[0].date.year_month().months_until(parting.month)
+  0 <= agreed < by_old.size
+    and (every at in 0..agreed { by_old[at].remaining == by_new[at].remaining })
+    and by_old[agreed].remaining != by_new[agreed].remaining
+    and parting.figures.by_old.remaining == by_old[agreed].remaining
+    and parting.figures.by_new.remaining == by_new[agreed].remaining
+    and events.has(parting.cause)
+    and parting.cause.date <= parting.month.last_day()
+}
+
+fn find_parting(
+  events: [Event],
+  policy: Policy,
+  as_of: Date,
+  by_old: [Totals],
+  by_new: [Totals],
+) -> Parting? {
+  proved require is_timeline(events, as_of)
+
+  claim if succeeds { is_first_parting(result, events, by_old, by_new) }
+  claim if succeeds and result is some(parting) {
+    any find_cause(timeline, rules, day, figures) returned at {
+      timeline == events
+        and rules == policy
+        and figures == parting.figures
+        and day
+          == (if parting.month == as_of.year_month() { as_of } else { parting.month.last_day() })
+        and events.get(at) == parting.cause
+    }
+  }
+
+  at = try first_difference(by_old, by_new)
+  month = events[0].date.year_month().plus_months(at) else panic("it's no later than as_of")
+  figures = last_month_of(by_old[..at + 1], by_new[..at + 1])
+  last_day = if month == as_of.year_month() { as_of } else { month.last_day() }
+  Parting { month, cause: events[find_cause(events, policy, last_day, figures)], figures }
 }
 
 fn first_difference(by_old: [Totals], by_new: [Totals]) -> Size? {
@@ -72,21 +149,49 @@ fn first_difference(by_old: [Totals], by_new: [Totals]) -> Size? {
 // Replays the history up to `last_day` without its latest events, leaving out one more each time,
 // until that month's balances agree, or the figures that differ in it do. The last event to go is
 // the cause. This needs no knowledge of the old formula, and it passes over events that both
-// formulas treat alike.
-fn find_cause(events: [Event], policy: Policy, last_day: Date, actual: Both) -> Event {
+// formulas treat alike. Returns the cause's position.
+fn find_cause(events: [Event], policy: Policy, last_day: Date, actual: Both) -> Size {
   proved require is_career(events)
 
-  for count in reverse 1..events.partition_point(event => event.date <= last_day) {
-    kept = events[..count]
-    replayed = last_month_of(
-      old.monthly_totals(kept, policy, last_day),
-      accrual.accrue(periods.cut(kept, policy, last_day), kept, policy).months,
-    )
-
-    if not actual.shares_a_difference(replayed) { return events[count] }
+  claim if succeeds {
+    result < events.size and (result == 0 or events[result].date <= last_day)
   }
 
-  events[0]
+  claim before replay(kept, rules, day) {
+    kept.is_prefix_of(events) and rules == policy and day == last_day
+  }
+
+  // With the cause, the month closes on two balances, however few of the later events are kept.
+  claim if succeeds {
+    every count in result + 1..events.size {
+      events[count].date > last_day or any replay(kept, _, _) returned replayed {
+        kept.size == count and replayed.by_old.remaining != replayed.by_new.remaining
+      }
+    }
+  }
+
+  // Without it, the difference is gone.
+  claim if succeeds and result > 0 {
+    any replay(kept, _, _) returned replayed {
+      kept.size == result and not actual.shares_a_difference(replayed)
+    }
+  }
+
+  for count in reverse 1..events.partition_point(event => event.date <= last_day) {
+    if not actual.shares_a_difference(replay(events[..count], policy, last_day)) { return count }
+  }
+
+  0
+}
+
+// Returns the figures for the month that ends on `last_day`, by each formula.
+fn replay(events: [Event], policy: Policy, last_day: Date) -> Both {
+  proved require is_timeline(events, last_day)
+
+  last_month_of(
+    old.monthly_totals(events, policy, last_day),
+    accrual.accrue(periods.cut(events, policy, last_day), events, policy).months,
+  )
 }
 
 // A replay can differ where the real history doesn't, as when it leaves out the vacation that used

@@ -56,6 +56,11 @@ fn read_histories(options: Options) -> List<History> {
 }
 
 fn compare_all(histories: [History], rules: Policy, as_of: Date) -> List<Comparison> {
+  // Nobody is skipped, and so missed by the review.
+  claim if succeeds {
+    result.map(each => each.employee) == histories.map(each => each.employee)
+  }
+
   var comparisons = List<Comparison>()
   for each in histories {
     compared = comparison.compare(each, rules, as_of) catch e {
