@@ -14,7 +14,8 @@
 - **Does unpaid leave stop the carryover clock?** No. Carryover expires during leave too.
 - **Which event is the cause, if it takes two to part the balances?** The later one, since the month
   would have closed on equal balances without it. An example is a leave whose cost the cap would have
-  taken anyway, and then a vacation. If each would part them alone, the earlier is named.
+  taken anyway, and then a vacation. If each would part them alone, the earlier is named, unless
+  the figure that it made differ agrees again by the end of that month.
 
 ## Rules that must always hold
 

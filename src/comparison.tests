@@ -137,8 +137,10 @@ fn gaps(events: [Event], policy: Policy, day: Date) -> List<Int> {
   by_month(events, policy, day).map(month => month.by_new.remaining - month.by_old.remaining)
 }
 
-fn gaps_in_earnings(events: [Event], policy: Policy, day: Date) -> List<Int> {
-  by_month(events, policy, day).map(month => month.by_new.earned - month.by_old.earned)
+fn gaps_apart_from_the_cap(events: [Event], policy: Policy, day: Date) -> List<Int> {
+  by_month(events, policy, day).map(month => {
+    (month.by_new.earned - month.by_new.expired) - (month.by_old.earned - month.by_old.expired)
+  })
 }
 
 fn forfeits_nothing(events: [Event], policy: Policy, day: Date) -> Bool {
@@ -169,12 +171,12 @@ fn check_cause(career: Career, policy: Policy) {
     if with_it != gaps(events[..first] + events[end..count], policy, day) { has_mattered = true }
   }
 
-  // Or else it cost earnings that the cap would have taken in its place, but that it really didn't.
+  // Or else it cost minutes that the cap would have taken in its place, but really didn't.
   Both { by_old, by_new } = found.figures
   expect has_mattered
     or (by_old.lost_to_cap == by_new.lost_to_cap
-      and gaps_in_earnings(events, policy, day)
-        != gaps_in_earnings(events[..first] + events[end..], policy, day))
+      and gaps_apart_from_the_cap(events, policy, day)
+        != gaps_apart_from_the_cap(events[..first] + events[end..], policy, day))
 
   // The events before it hadn't already parted the balances in that month. Later events can undo
   // a difference in what expires or is lost, so this is only sure where neither happens.
@@ -211,6 +213,22 @@ test "a leave is named for what it cost, even if the cap would have taken that i
 
   expect compare(career.history(), career.policy(), career.as_of()).parting?.cause
     == on("2024-11-02", :leave)
+  check_cause(career, career.policy())
+}
+
+test "a vacation is named for what it left to expire, even if the cap would have taken that instead" {
+  steps: careers.Steps = [(:year, :vacation(0))]
+  career = Career {
+    hired_after: 169,
+    week: :tiny,
+    steps,
+    last_gap: :month_end,
+    carryover_months: 4,
+    cap_days: 27,
+  }
+
+  expect compare(career.history(), career.policy(), career.as_of()).parting?.cause
+    == on("2025-04-18", :vacation(1))
   check_cause(career, career.policy())
 }
 
