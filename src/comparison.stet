@@ -96,10 +96,21 @@ spec fn is_first_parting(
   0 <= agreed < by_old.size
     and (every at in 0..agreed { by_old[at].remaining == by_new[at].remaining })
     and by_old[agreed].remaining != by_new[agreed].remaining
-    and parting.figures.by_old.remaining == by_old[agreed].remaining
-    and parting.figures.by_new.remaining == by_new[agreed].remaining
+    and are_figures_of(parting.figures.by_old, by_old, agreed)
+    and are_figures_of(parting.figures.by_new, by_new, agreed)
     and events.has(parting.cause)
     and parting.cause.date <= parting.month.last_day()
+}
+
+// Says that the figures are what one month added to the running totals, and its closing balance.
+spec fn are_figures_of(figures: Totals, months: [Totals], at: Int) -> Bool {
+  end = months.get(at) else return false
+  start = months.get(at - 1) else return figures == end
+  start.earned + figures.earned == end.earned
+    and start.taken + figures.taken == end.taken
+    and start.expired + figures.expired == end.expired
+    and start.lost_to_cap + figures.lost_to_cap == end.lost_to_cap
+    and figures.remaining == end.remaining
 }
 
 fn find_parting(
