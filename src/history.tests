@@ -1,3 +1,5 @@
+import random
+import ./careers { Career }
 import ./samples { on }
 
 const hire = "ann,2023-01-01,hired,40"
@@ -41,12 +43,48 @@ test "two leaves back to back are one leave" {
   expect read(whole[..] + ["ann,2023-02-10,leave,", "ann,2023-02-10,returned,"]) == read(whole)
 }
 
+test "two weeks from the same day are refused, after the hire's day too" {
+  expect refusal([hire, "ann,2023-02-01,hours,20", "ann,2023-02-01,hours,30"])
+    == "line 4: another row gives different hours from the same date"
+}
+
+// The models of both formulas start from what `parse` returns, so they can't catch a slip in it.
+test "a career's rows are read as they're written, in any order" (drawn: Career, seed: u64) {
+  rows = each(drawn, careers.busy(seed)).rows()
+  var shuffled = rows.map(row => "ann,{row}")
+  var rng = random.new(seed)
+  rng.shuffle(edit shuffled)
+  events = read(shuffled.map(row => row[..]))[0].events
+
+  // A return and a leave on the same day cancel out.
+  expected = rows.filter(row => {
+    day = row.first_bytes(10)
+    not (row.ends_with(",") and rows.has("{day},returned,") and rows.has("{day},leave,"))
+  })
+
+  expect events.map(as_row).sorted() == expected.sorted()
+}
+
+fn as_row(event: Event) -> Text {
+  rest = match event.change {
+    :hired(weekly) => "hired,{hours.show(weekly).trim_suffix(":00")}"
+    :hours(weekly) => "hours,{hours.show(weekly).trim_suffix(":00")}"
+    :vacation(minutes) => "vacation,{hours.show(minutes)}"
+    :leave => "leave,"
+    :returned => "returned,"
+    :anniversary(_) => "anniversary,"
+  }
+
+  "{event.date},{rest}"
+}
+
 test "a bad row is refused with its line" {
   (row, problem) = each(
     (" ,2023-02-01,leave,", Problem.no_employee),
     ("bo,0000-02-01,hired,40", Problem.year_zero),
     ("ann,2023-02-01,hours,168:01", Problem.bad_week),
     ("ann,2023-02-01,hours,", Problem.bad_week),
+    ("ann,2023-02-01,vacation,7.5", Problem.bad_vacation),
     ("ann,2023-02-01,vacation,0", Problem.bad_vacation),
     ("ann,2023-02-01,vacation,8784:01", Problem.bad_vacation),
     ("ann,2023-02-01,leave,8", Problem.unwanted_hours),

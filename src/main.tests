@@ -48,11 +48,13 @@ test "everyone who was hired by the date gets a statement, before the review lis
   })
 }
 
-test "the printed balances and review list are those of the models" (seed: u64) with scenarios {
+fn both(by_old: Int, by_new: Int) -> Text { "{hours.show(by_old)} {hours.show(by_new)}" }
+
+test "the printed totals and review list are those of the models" (seed: u64) with scenarios {
   career = careers.busy(seed)
-  by_old = models.old_formula(career).reversed()[0].remaining
-  by_new = models.new_formula(career).reversed()[0].remaining
-  figures = "{hours.show(by_old)} {hours.show(by_new)}"
+  by_old = models.old_formula(career).reversed()[0]
+  by_new = models.new_formula(career).reversed()[0]
+  balances = both(by_old.remaining, by_new.remaining)
   with_tool(() => {
     rows = career.rows().map(row => "ann,{row}")
     scenarios.write_file("staff.csv", "employee,date,event,hours\n" + rows.join("\n"))
@@ -61,9 +63,18 @@ test "the printed balances and review list are those of the models" (seed: u64) 
       .lines()
       .map(line => line.words().list().join(" "))
 
-    expect lines.first_where(line => line.starts_with("Closing")) == "Closing balance {figures}"
-    if by_new < by_old {
-      expect lines[lines.size - 1].starts_with("ann {figures} {hours.show(by_old - by_new)} ")
+    top = lines.find("Since the hire Old New") else panic("a statement has its totals")
+    expect lines[top + 1..top + 6] == [
+      "Earned {both(by_old.earned, by_new.earned)}",
+      "Taken {both(by_old.taken, by_new.taken)}",
+      "Expired {both(by_old.expired, by_new.expired)}",
+      "Lost to the cap {both(by_old.lost_to_cap, by_new.lost_to_cap)}",
+      "Closing balance {balances}",
+    ]
+
+    fall = by_old.remaining - by_new.remaining
+    if fall > 0 {
+      expect lines[lines.size - 1].starts_with("ann {balances} {hours.show(fall)} ")
     } else {
       expect lines[lines.size - 1] == "== For review: 0 of 1 balance would fall =="
     }
@@ -75,6 +86,28 @@ test "one employee's statement can be printed alone" with scenarios {
     expect headings("{usual} --employee bo") == ["== bo: vacation to the end of 2023-06-30 =="]
     expect run_command("{usual} --employee dee")
       == refused("nobody named dee was hired by 2023-06-30")
+  })
+}
+
+test "someone who is hired on the given day gets a statement" with scenarios {
+  with_tool(() => {
+    expect headings(usual.replace("2023-06-30", "2024-01-01"))
+      .has("== dee: vacation to the end of 2024-01-01 ==")
+  })
+}
+
+test "a name can't add a line to a statement or to the review list" with scenarios {
+  with_tool(() => {
+    scenarios.write_file("staff.csv", staff.replace("ann", "\"ann\n== x\""))
+    expect headings(usual).size == 4
+  })
+}
+
+test "a report that couldn't be written isn't a success" with scenarios {
+  with_tool(() => {
+    tool = scenarios.start_command(usual)
+    tool.close_output()
+    expect tool.wait_for_exit(10s) == 3
   })
 }
 

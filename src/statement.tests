@@ -50,6 +50,10 @@ test "balances that always agreed are told apart from those that agree again" {
     .contains(same + "The balances first part in June 2023.")
 }
 
+test "carryover that has been used up isn't mentioned" {
+  expect not statement([hire, "2024-01-08,vacation,192"], "2024-01-31").contains("carried over")
+}
+
 test "each kind of cause is put into words" {
   expect statement(["2023-01-16,hired,40"], "2025-04-30")
     .contains("on 2025-01-16, service reached 2 years.")
