@@ -187,15 +187,12 @@ fn vacation_on(date: Date, events: [Event], edit next_event: Int) -> Minutes {
 
   var minutes = 0
   while events.get(next_event) is some(event) and event.date <= date {
-    invariant old next_event <= next_event <= events.size
-    invariant every at in 0..next_event { events[at].date <= date }
     invariant minutes == diary.vacation_on(date, events[..next_event])
 
     minutes += event.minutes_taken()
     next_event += 1
   }
 
-  prove diary.vacation_on(date, events[next_event..]) == 0
   minutes
 }
 

@@ -125,14 +125,10 @@ fn in_order(entries: [Entry]) -> List<Event> {
 
   var events = List<Event>(), is_on_leave = false
   sorted = entries.sorted_by(each => (each.event.date, Int(each.kind), each.event.minutes_taken()))
-  prove every at, entry in sorted {
-    every earlier in 0..at { sorted[earlier].event.date <= entry.event.date }
-  }
 
   for at, entry in sorted {
     invariant if at == 0 { events.size == 0 } else { is_career(events) }
     invariant every event in events { event.date <= sorted[at - 1].event.date }
-    invariant every event in events { event.change is not :anniversary(_) }
 
     if conflict(events, is_on_leave, entry.event) is some(problem) {
       fail BadRow { line: entry.line, problem }

@@ -88,15 +88,10 @@ pub fn cut(events: [Event], policy: Policy, as_of: Date) -> List<Period> {
         and periods[periods.size - 1].last == next_day - 1
     }
 
-    invariant every other in 1..periods.size { periods[other].terms != periods[other - 1].terms }
     invariant every day: DayNumber {
       if at == 0 or day >= time.epoch_day(events[at - 1].date) {
         are_terms_on(terms, day, events[..at], policy)
       }
-    }
-
-    invariant every period in periods {
-      every day in period.first..=period.last { are_terms_on(period.terms, day, events, policy) }
     }
 
     terms = terms.after(event.change, policy)

@@ -22,9 +22,6 @@ proof fn days_are_in_place(periods: [Period]) {
       }
   }
 
-  last = periods[periods.size - 1]
-  prove days_of(periods)
-    == days_of(periods[..periods.size - 1]) + List.filled(last.days(), last.terms)
   if periods.size > 1 { days_are_in_place(periods[..periods.size - 1]) }
 }
 
@@ -115,19 +112,19 @@ proof fn old_years_carry_on(
   }
 }
 
+// A new month begins exactly on the day after a month's last.
 proof fn next_day(number: DayNumber) {
   claim number == 2_932_896
     or months_before(time.date_of_epoch_day(number + 1))
       == months_ended_by(time.date_of_epoch_day(number))
 
   date = time.date_of_epoch_day(number)
-  time.date_round_trip_from_day(number)
-  time.year_length(date.year)
   if not diary.is_month_end(date) {
     time.epoch_day_round_trip(Date { ..date, day: date.day + 1 })
   } else if date.month < 12 {
     time.epoch_day_round_trip(Date { year: date.year, month: date.month + 1, day: 1 })
   } else if date.year < 9999 {
+    // The prover finds this case by itself, but a reader would miss it.
     time.epoch_day_round_trip(Date { year: date.year + 1, month: 1, day: 1 })
   }
 }
@@ -137,11 +134,6 @@ proof fn earlier_months_are_settled(months: [Totals], first_month: Int, past: [D
   require first_month + months.size <= months_before(today.date)
 
   claim diary.are_monthly_totals_of(months, first_month, past + [today])
-
-  prove every at in 0..months.size {
-    diary.through_month(first_month + at, past + [today])
-      == diary.through_month(first_month + at, past)
-  }
 }
 
 proof fn month_is_added(months: [Totals], totals: Totals, first_month: Int, past: [Day]) {
@@ -150,6 +142,4 @@ proof fn month_is_added(months: [Totals], totals: Totals, first_month: Int, past
   require every day in past { months_before(day.date) <= first_month + months.size }
 
   claim diary.are_monthly_totals_of(months + [totals], first_month, past)
-
-  prove diary.through_month(first_month + months.size, past) == past
 }
