@@ -199,6 +199,20 @@ fn find_cause(events: [Event], policy: Policy, last_day: Date, actual: Both) -> 
 fn replay(events: [Event], policy: Policy, last_day: Date) -> Both {
   proved require is_timeline(events, last_day)
 
+  claim if succeeds
+      and accrual.accrue(periods.cut(events, policy, last_day), events, policy) returns accrued {
+    are_figures_of(result.by_new, accrued.months, accrued.months.size - 1)
+  }
+
+  claim if succeeds {
+    any old.monthly_totals(timeline, rules, day) returned months {
+      timeline == events
+        and rules == policy
+        and day == last_day
+        and are_figures_of(result.by_old, months, months.size - 1)
+    }
+  }
+
   last_month_of(
     old.monthly_totals(events, policy, last_day),
     accrual.accrue(periods.cut(events, policy, last_day), events, policy).months,
