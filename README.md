@@ -60,21 +60,53 @@ event to go.
 
 ## What's proved
 
-These are about the new formula's figures, before they're printed.
+The proofs start from the events that were read from the file and the old module's answers, and stop
+at the figures, before they're printed. They hold for every run that gets that far, and don't rule
+out a crash.
 
-- Minutes earned equal minutes taken, expired, lost to the cap and remaining, in every month.
+**Periods**
+- An employee's timeline is in date order, begins with their only hire, and has each of their events
+  up to `--as-of` once.
+- Their periods cover each day from the hire to `--as-of` exactly once, with that day's hours, tier
+  and unpaid leave. A period ends only where one of those changes, or on `--as-of`.
 - Cutting any period in two without changing its terms gives the same totals and carryover.
-- Vacation is never paid from one year's days while an older year's are left.
-- Crediting a day's earnings never lowers the balance or takes it over the cap, and loses nothing
-  unless the balance reaches the cap.
-- The daily rate makes a whole month exactly a twelfth of the year, and crediting it never rounds
-  away a part of a minute.
-- Of the employees who are compared, those picked for review are exactly those whose new balance is
-  lower than their old one. If the two balances differ, a month and a cause are always given.
+
+**The new formula, on every day of a career.** src/diary.stet states these rules, and the monthly
+totals and the carryover are proved to be what those days add up to.
+- Minutes earned equal minutes taken, expired, lost to the cap and remaining, in every month.
+- Each vacation is charged once, on its date.
+- A whole month earns exactly a twelfth of the year. The minutes earned to date are the exact amount,
+  less only the part of a minute that's carried forward.
+- The cap takes only from a day's own earnings, and only what wouldn't fit under it.
+- Nothing expires except at the end of a year's last day for carryover. What expires then is exactly
+  what's left of that year's days, when every vacation is paid from the oldest. No carryover is kept
+  past that day.
+
+**The comparison**
+- Both formulas are run on the same timeline and policy, and the totals are their last month's.
+- A parting is given exactly if the balances differ in some month. It has the first such month, and
+  that month's own figures.
+- The cause is one of the employee's events, from that month or earlier. Had their history stopped
+  just after it, or after any later event, that month would still have closed on two balances. That
+  it's the earliest event to blame is only tested.
+- Every history that's selected is compared. Those picked for review are exactly those whose new
+  balance is lower than their old one.
 
 ## What's tested or checked
 
-Reading the files, cutting a history into periods, applying the right terms, vacations and expiry on
-each day, naming the right month and cause, and printing are only tested. The new formula is compared
-with a model that tracks single minutes, on generated careers. The Python is only tested. Every run
-checks that its anniversaries are in order, and that it gives totals that add up for each month.
+These are only tested, on examples and on generated careers:
+- **The old module,** which is Python. Its anniversaries are compared with a count of the days
+  served, and its balances with a model that tracks single minutes. The new formula has such a model
+  too, in src/models.tests.
+- **That the cause is the right event.** It has to have made a difference to the balances, or have
+  cost minutes that the cap would otherwise have taken. Where nothing expires or is lost to the cap,
+  the events before it mustn't have parted the balances in that month already. Where something does,
+  that's tested only on histories that are built around a known cause.
+- **Reading the history and printing.** The command's printed totals and review list are compared
+  with the models.
+
+Reading the policy, choosing who gets a statement, the rest of the wording and the exit codes are
+tested on examples alone.
+
+Every run checks that the old module's anniversaries are in order and within the employment, and that
+it gives totals that add up for each month.
