@@ -242,6 +242,40 @@ test "of two leaves that would each cost the same minute, the first is named" {
   expect parting(rows) == ("2023-06", on("2023-06-02", :leave))
 }
 
+// A month of 37:30 weeks earns 937.5 minutes here, and the balance is at the cap from March 2024.
+fn cause_with_half_minutes(rows: [Str]) -> Event? {
+  tier = Tier { from_years: 0, days_per_year: 25, cap_days: 30 }
+  history = history_of(["2023-01-01,hired,37:30"][..] + rows)
+  compare(
+    history,
+    Policy { tiers: [tier], carryover_months: 36 },
+    date("2025-06-30"),
+  ).parting?.cause
+}
+
+test "a minute that comes from rounding is traced to the change that left a part of it" {
+  leave = ["2024-07-10,leave,", "2024-07-12,returned,"]
+  expect cause_with_half_minutes(leave) is none
+  expect cause_with_half_minutes(leave[..] + ["2024-10-01,vacation,75"]) == on("2024-07-10", :leave)
+
+  // This leave costs exactly 125 minutes, so nothing is left of it.
+  whole = ["2024-06-10,leave,", "2024-06-14,returned,"]
+  expect cause_with_half_minutes(whole[..] + leave + ["2024-10-01,vacation,75"])
+    == on("2024-07-10", :leave)
+}
+
+test "a leave that costs less than a minute is named, and not its end" {
+  expect parting(["2023-01-01,hired,0:07", "2023-02-10,leave,", "2023-02-11,returned,"])?.1
+    == on("2023-02-10", :leave)
+}
+
+test "a minute that comes from rounding doesn't hide the cause of a larger difference" {
+  rows = [
+    "2024-07-10,leave,", "2024-07-12,returned,", "2024-10-01,vacation,75", "2024-10-16,hours,30",
+  ]
+  expect cause_with_half_minutes(rows) == on("2024-10-16", :hours(1800))
+}
+
 test "the last month is compared as far as the given day" {
   rows = [hire, "2023-06-16,hours,20"]
   expect parting(rows, "2023-06-15") is none
