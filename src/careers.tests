@@ -120,4 +120,33 @@ pub fn busy(seed: u64) -> Career {
   }
 }
 
+// This one has just reached the cap, and then has a crowded month or two. The cap hides what some
+// of its events cost, until a vacation brings the balance down.
+pub fn near_the_cap(seed: u64) -> Career {
+  var rng = random.new(seed), steps = List<(Gap, Action)>()
+  for _ in 0..2 + rng.below(6) {
+    gap = pick(edit rng, [Gap.day, :day, :week, :next_first])
+    if rng.below(3) == 0 {
+      steps.push((gap, :leave_or_return))
+      steps.push((pick(edit rng, [Gap.day, :week]), :leave_or_return))
+    } else if rng.below(6) == 0 {
+      steps.push((gap, :hours(pick(edit rng, Week.all))))
+    } else {
+      steps.push((gap, :vacation(pick(edit rng, [1, 4, 8, 30]))))
+    }
+
+    if steps.size > 10 { break }
+  }
+
+  steps[0].0 = :season
+  Career {
+    hired_after: u8(rng.below(256)),
+    week: pick(edit rng, [Week.full, :odd, :odd]),
+    steps,
+    last_gap: pick(edit rng, [Gap.week, :month_end, :season]),
+    carryover_months: pick(edit rng, [3, 30]),
+    cap_days: 25,
+  }
+}
+
 fn pick<T: Copy>(edit rng: random.Rng, choices: [T]) -> T { choices[rng.below(choices.size)] }

@@ -149,15 +149,14 @@ fn forfeits_nothing(events: [Event], policy: Policy, day: Date) -> Bool {
   })
 }
 
+fn last_day_of(month: YearMonth, career: Career) -> Date {
+  if month == career.as_of().year_month() { career.as_of() } else { month.last_day() }
+}
+
 // This judges by what would have become of the balances, as an employee would.
 fn check_cause(career: Career, policy: Policy) {
   found = compare(career.history(), policy, career.as_of()).parting else return
-  day = if found.month == career.as_of().year_month() {
-    career.as_of()
-  } else {
-    found.month.last_day()
-  }
-
+  day = last_day_of(found.month, career)
   events = old.timeline(career.history(), day)
   first = events.find(found.cause) else panic("the cause happened by the end of that month")
   end = first + events.count(event => event == found.cause)  // A row may be repeated.
@@ -190,6 +189,53 @@ test "the event that's named is the one that made the balances differ" (drawn: C
   career = each(drawn, careers.busy(seed))
   tiers = career.policy().tiers.map(tier => Tier { ..tier, cap_days: 65_535 })
   check_cause(career, each(career.policy(), Policy { tiers, carryover_months: 600 }))
+}
+
+const shares_per_minute = 5 * 12 * 28 * 29 * 30 * 31
+
+// Returns how much more the new formula has earned than the old one by the end of a day, before
+// either is rounded.
+fn exact_lead(events: [Event], policy: Policy, last_day: Date) -> Int {
+  var lead = 0, by_old = 0
+  for period in periods.cut(events.filter(event => event.date <= last_day), policy, last_day) {
+    terms = period.terms
+    by_new = if terms.is_on_leave { 0 } else { terms.weekly * terms.tier.days_per_year }
+    for day in Date.from_day_number(period.first).through(Date.from_day_number(period.last)) {
+      if day.day == 1 or day == events[0].date { by_old = by_new }
+      lead += (by_new - by_old) * (28 * 29 * 30 * 31) / day.year_month().last_day().day
+    }
+  }
+
+  lead
+}
+
+test "where only the earnings differ, the event that's named is one that accounts for it" (
+  drawn: Career,
+  seed: u64,
+) {
+  career = each(drawn, careers.busy(seed), careers.near_the_cap(seed))
+  policy = career.policy()
+  found = compare(career.history(), policy, career.as_of()).parting else return
+  Both { by_old, by_new } = found.figures
+  if by_old.expired != by_new.expired or by_old.lost_to_cap != by_new.lost_to_cap { return }
+
+  // Earlier months can only leave a part of a minute behind.
+  if (by_new.earned - by_old.earned).abs() > 1 {
+    expect found.cause.date.year_month() == found.month
+    return
+  }
+
+  // No such part was left before the cause, and one has been at the end of each month since.
+  events = old.timeline(career.history(), career.as_of())
+  first = events.find(found.cause) else panic("it's one of the events")
+  month = found.cause.date.year_month()
+  day = last_day_of(month, career)
+  without_it = exact_lead(events[..first], policy, day)
+  expect without_it % shares_per_minute == 0
+  expect exact_lead(events[..first + 1], policy, day) != without_it
+  for later in month.through(found.month).filter(each => each != found.month) {
+    expect exact_lead(events, policy, later.last_day()) % shares_per_minute != 0
+  }
 }
 
 test "a leave is named for what it cost, even if the cap would have taken that instead" {
