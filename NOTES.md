@@ -33,6 +33,9 @@
   but don't count, and someone who is hired later gets no statement.
 - The balances are compared at the end of each month, and on the `--as-of` day. Both formulas prorate
   the month of the hire, and a month that `--as-of` cuts short.
+- If the balances first part by one minute of earnings, the cause is the first change inside a month
+  since the formulas last carried the same part of a minute. That can be years earlier. If a larger
+  difference comes in the same month as such a minute, its cause is named instead.
 - A statement gives the first parting even if the balances agree again by now.
 - A day's events apply in this order: hire or anniversary, return, hours, leave, vacation. The day's
   earnings come after them.

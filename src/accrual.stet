@@ -219,7 +219,7 @@ fn accrue_day(edit ledger: Ledger, date: Date, terms: Terms, vacation: Minutes, 
 fn is_month_end(date: Date) -> Bool { date.day == time.days_in_month(date.year, date.month) }
 
 // Returns what one calendar day earns, in parts of a minute.
-fn daily_parts(terms: Terms, month_length: Int) -> Int {
+pub fn daily_parts(terms: Terms, month_length: Int) -> Int {
   require 28 <= month_length <= 31
 
   // Twelve whole months earn exactly the year's days, each of which is a fifth of a week.

@@ -6,6 +6,7 @@ import ./ledger { Lot, Totals, adds_up }
 import ./old
 import ./periods { Period }
 import ./policy { Policy }
+import ./rounding
 
 // The same figures, by each formula.
 pub data Both { by_old: Totals, by_new: Totals }
@@ -123,7 +124,11 @@ fn find_parting(
   proved require is_timeline(events, as_of)
 
   claim if succeeds { is_first_parting(result, events, by_old, by_new) }
-  claim if succeeds and result is some(parting) {
+  claim if succeeds and result is some(parting) and parting.figures.differ_by_rounding() {
+    parting.cause.date.day != 1 and parting.cause.change is not :hired(_) | :vacation(_)
+  }
+
+  claim if succeeds and result is some(parting) and not parting.figures.differ_by_rounding() {
     any find_cause(timeline, rules, day, figures) returned at {
       timeline == events
         and rules == policy
@@ -138,7 +143,13 @@ fn find_parting(
   month = events[0].date.year_month().plus_months(at) else panic("it's no later than as_of")
   figures = last_month_of(by_old[..at + 1], by_new[..at + 1])
   last_day = if month == as_of.year_month() { as_of } else { month.last_day() }
-  Parting { month, cause: events[find_cause(events, policy, last_day, figures)], figures }
+  cause = if figures.differ_by_rounding() {
+    rounding.find_origin(events, policy, last_day)
+  } else {
+    find_cause(events, policy, last_day, figures)
+  }
+
+  Parting { month, cause: events[cause], figures }
 }
 
 fn first_difference(by_old: [Totals], by_new: [Totals]) -> Size? {
@@ -181,18 +192,30 @@ fn find_cause(events: [Event], policy: Policy, last_day: Date, actual: Both) -> 
     }
   }
 
-  // Without it, the difference is gone.
+  // Without it, the difference is gone, or no more than rounding is left of it.
   claim if succeeds and result > 0 {
     any replay(kept, _, _) returned replayed {
-      kept.size == result and not actual.shares_a_difference(replayed)
+      kept.size == result
+        and (not actual.shares_a_difference(replayed) or replayed.differ_by_rounding())
     }
   }
 
   for count in reverse 1..events.partition_point(event => event.date <= last_day) {
-    if not actual.shares_a_difference(replay(events[..count], policy, last_day)) { return count }
+    if not shows_the_difference(events[..count], policy, last_day, actual) { return count }
   }
 
   0
+}
+
+// Says that these events alone part the balances on `day`, in a way that they really part. A minute
+// from an earlier month's rounding doesn't count, since it can't explain anything more.
+fn shows_the_difference(events: [Event], policy: Policy, day: Date, actual: Both) -> Bool {
+  proved require is_timeline(events, day)
+
+  replayed = replay(events, policy, day)
+  is_carried_over = replayed.differ_by_rounding()
+    and events[rounding.find_origin(events, policy, day)].date.year_month() != day.year_month()
+  actual.shares_a_difference(replayed) and not is_carried_over
 }
 
 // Returns the figures for the month that ends on `last_day`, by each formula.
@@ -228,6 +251,12 @@ fn Both.shares_a_difference(self, other: Both) -> Bool {
   differs_in(self, other, totals => totals.earned)
     or differs_in(self, other, totals => totals.expired)
     or differs_in(self, other, totals => totals.lost_to_cap)
+}
+
+// Says that the balances are one minute apart, and that it's a minute of earnings.
+fn Both.differ_by_rounding(self) -> Bool {
+  gap = @by_new.remaining - @by_old.remaining
+  gap.abs() == 1 and @by_new.earned - @by_old.earned == gap
 }
 
 fn differs_in(a: Both, b: Both, figure: fn(Totals) -> Int) -> Bool {

@@ -153,9 +153,16 @@ fn last_day_of(month: YearMonth, career: Career) -> Date {
   if month == career.as_of().year_month() { career.as_of() } else { month.last_day() }
 }
 
+fn is_a_minute_of_earnings(month: Both) -> Bool {
+  gaps =
+    (month.by_new.earned - month.by_old.earned, month.by_new.remaining - month.by_old.remaining)
+  gaps == (1, 1) or gaps == (-1, -1)
+}
+
 // This judges by what would have become of the balances, as an employee would.
 fn check_cause(career: Career, policy: Policy) {
   found = compare(career.history(), policy, career.as_of()).parting else return
+  if is_a_minute_of_earnings(found.figures) { return }  // The next test covers these.
   day = last_day_of(found.month, career)
   events = old.timeline(career.history(), day)
   first = events.find(found.cause) else panic("the cause happened by the end of that month")
@@ -177,16 +184,19 @@ fn check_cause(career: Career, policy: Policy) {
       and gaps_apart_from_the_cap(events, policy, day)
         != gaps_apart_from_the_cap(events[..first] + events[end..], policy, day))
 
-  // The events before it hadn't already parted the balances in that month. Later events can undo
-  // a difference in what expires or is lost, so this is only sure where neither happens.
+  // The events before it hadn't already parted the balances in that month, unless by a minute
+  // from earlier rounding. Later events can undo a difference in what expires or is lost, so this
+  // is only sure where neither happens.
   if forfeits_nothing(events, policy, day) and forfeits_nothing(events[..first], policy, day) {
     before = gaps(events[..first], policy, day)
     expect before.find_where(gap => gap != 0) != before.size - 1
+      or (before[before.size - 1].abs() == 1
+        and carries_a_fraction(events[..first], policy, found.month))
   }
 }
 
 test "the event that's named is the one that made the balances differ" (drawn: Career, seed: u64) {
-  career = each(drawn, careers.busy(seed))
+  career = each(drawn, careers.busy(seed), careers.near_the_cap(seed))
   tiers = career.policy().tiers.map(tier => Tier { ..tier, cap_days: 65_535 })
   check_cause(career, each(career.policy(), Policy { tiers, carryover_months: 600 }))
 }
@@ -209,6 +219,12 @@ fn exact_lead(events: [Event], policy: Policy, last_day: Date) -> Int {
   lead
 }
 
+// Says that the formulas begin this month with different parts of a minute.
+fn carries_a_fraction(events: [Event], policy: Policy, month: YearMonth) -> Bool {
+  eve = careers.later(month.first_day(), -1)
+  events[0].date <= eve and exact_lead(events, policy, eve) % shares_per_minute != 0
+}
+
 test "where only the earnings differ, the event that's named is one that accounts for it" (
   drawn: Career,
   seed: u64,
@@ -217,7 +233,7 @@ test "where only the earnings differ, the event that's named is one that account
   policy = career.policy()
   found = compare(career.history(), policy, career.as_of()).parting else return
   Both { by_old, by_new } = found.figures
-  if by_old.expired != by_new.expired or by_old.lost_to_cap != by_new.lost_to_cap { return }
+  if by_old.expired + by_old.lost_to_cap != by_new.expired + by_new.lost_to_cap { return }
 
   // Earlier months can only leave a part of a minute behind.
   if (by_new.earned - by_old.earned).abs() > 1 {
@@ -320,6 +336,10 @@ test "a minute that comes from rounding doesn't hide the cause of a larger diffe
     "2024-07-10,leave,", "2024-07-12,returned,", "2024-10-01,vacation,75", "2024-10-16,hours,30",
   ]
   expect cause_with_half_minutes(rows) == on("2024-10-16", :hours(1800))
+
+  // A minute that's lost in the same month is still the first difference.
+  expect parting([hire, "2023-06-10,hours,39:59", "2023-06-20,hours,20"])
+    == ("2023-06", on("2023-06-10", :hours(2399)))
 }
 
 test "the last month is compared as far as the given day" {

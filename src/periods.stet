@@ -10,7 +10,11 @@ pub data Period { first: DayNumber, last: DayNumber, terms: Terms } where first 
 
 pub fn Period.days(self) -> Size { @last - @first + 1 }
 
-fn Terms.after(self, change: Change, policy: Policy) -> Terms {
+pub fn Terms.before_hire(policy: Policy) -> Terms {
+  Terms { weekly: 0, tier: policy.tier_after(0), is_on_leave: false }
+}
+
+pub fn Terms.after(self, change: Change, policy: Policy) -> Terms {
   match change {
     :hired(weekly) | :hours(weekly) => Terms { ..self, weekly }
     :anniversary(years) => Terms { ..self, tier: policy.tier_after(years) }
@@ -72,7 +76,7 @@ pub fn cut(events: [Event], policy: Policy, as_of: Date) -> List<Period> {
   claim every at in 1..result.size { result[at].terms != result[at - 1].terms }
 
   var periods = List<Period>()
-  var terms = Terms { weekly: 0, tier: policy.tier_after(0), is_on_leave: false }
+  var terms = Terms.before_hire(policy)
   for at, event in events {
     spec next_day = if at < events.size {
       time.epoch_day(events[at].date)
