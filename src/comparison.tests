@@ -88,10 +88,18 @@ test "a change that only cost what the cap would have taken isn't named" {
   expect cause_at_the_cap(week_off) == on("2024-06-24", :hours(2880))
 }
 
-test "of two events that only part the balances together, the later is named" {
+test "a leave is named if a vacation only kept the cap from hiding what it cost" {
   rows = ["2024-05-01,vacation,26", "2024-06-03,leave,", "2024-06-10,returned,"]
   expect cause_at_the_cap(rows) is none
-  expect cause_at_the_cap(rows[..] + ["2024-06-11,vacation,8"]) == on("2024-06-11", :vacation(480))
+  expect cause_at_the_cap(rows[..] + ["2024-06-11,vacation,8"]) == on("2024-06-03", :leave)
+}
+
+test "at the cap, a vacation is named unless the balances agree again before the next" {
+  first = ["2024-06-03,vacation,8"]
+  expect cause_at_the_cap(first) is none
+  expect cause_at_the_cap(first[..] + ["2024-06-04,vacation,8", "2024-06-05,vacation,8"])
+    == on("2024-06-03", :vacation(480))
+  expect cause_at_the_cap(first[..] + ["2024-06-24,vacation,8"]) == on("2024-06-24", :vacation(480))
 }
 
 // The old formula credits a month before it pays that month's vacation, and the new one doesn't.
