@@ -209,6 +209,32 @@ test "the event that's named is the one that made the balances differ" (drawn: C
   check_cause(career, each(career.policy(), Policy { tiers, carryover_months: 600 }))
 }
 
+test "a statement from the day before the cause doesn't show that difference yet" (
+  drawn: Career,
+  seed: u64,
+) {
+  career = each(drawn, careers.busy(seed), careers.near_the_cap(seed))
+  found = compare(career.history(), career.policy(), career.as_of()).parting else return
+  eve = careers.later(found.cause.date, -1)
+  if eve < career.hired() { return }
+  earlier = compare(career.history(), career.policy(), eve).parting else return
+  if is_a_minute_of_earnings(found.figures) or is_a_minute_of_earnings(earlier.figures) { return }
+
+  // The balances may have been apart for another reason, which was undone by the month's end.
+  if earlier.month == found.month {
+    expect not differing_figures(earlier.figures)
+      .any(name => differing_figures(found.figures).has(name))
+  }
+}
+
+fn differing_figures(month: Both) -> List<Text> {
+  var names = List<Text>()
+  if month.by_old.earned != month.by_new.earned { names.push("earned") }
+  if month.by_old.expired != month.by_new.expired { names.push("expired") }
+  if month.by_old.lost_to_cap != month.by_new.lost_to_cap { names.push("lost to the cap") }
+  names
+}
+
 const shares_per_minute = 5 * 12 * 28 * 29 * 30 * 31
 
 // Returns how much more the new formula has earned than the old one by the end of a day, before
