@@ -12,10 +12,6 @@
 - **What if fewer hours put the cap below the balance?** The employee keeps the balance, and adds
   nothing to it until it's under the cap.
 - **Does unpaid leave stop the carryover clock?** No. Carryover expires during leave too.
-- **Which event is the cause, if it takes two to part the balances?** The later one, since the month
-  would have closed on equal balances without it. An example is a leave whose cost the cap would have
-  taken anyway, and then a vacation. If each would part them alone, the earlier is named, unless
-  the figure that it made differ agrees again by the end of that month.
 
 ## Rules that must always hold
 
@@ -33,6 +29,9 @@
   but don't count, and someone who is hired later gets no statement.
 - The balances are compared at the end of each month, and on the `--as-of` day. Both formulas prorate
   the month of the hire, and a month that `--as-of` cuts short.
+- If it takes two events to part the balances, the earlier is named if they were still apart on the
+  eve of the later, and otherwise the later. If each would part them alone, the earlier is named.
+  Either way, the figure that it made differ has to differ at the end of that month.
 - If the balances first part by one minute of earnings, the cause is the first change inside a month
   since the formulas last carried the same part of a minute. That can be years earlier. If a larger
   difference comes in the same month as such a minute, its cause is named instead.

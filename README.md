@@ -56,7 +56,8 @@ leave puts the later anniversaries back by a day. In both, a whole month earns a
 
 To find the cause, the command replays both formulas without the latest events, leaving out one more
 each time, until that month's balances agree, or the figures that differ in it do. It names the last
-event to go. A difference of one minute in earnings can come from rounding, so that's traced to the
+event to go. If that difference was already there on the day before the event, it searches again as of
+that day. A difference of one minute in earnings can come from rounding, so that's traced to the
 change that left the formulas a part of a minute apart.
 
 ## What's proved
@@ -90,8 +91,8 @@ totals and the carryover are proved to be what those days add up to.
 - The cause is one of the employee's events, from that month or earlier. That it's the earliest
   event to blame is only tested.
 - If the balances part by one minute of earnings, the cause is never the hire, a vacation or an event
-  on the 1st. Otherwise, had their history stopped just after the cause, or after any later event,
-  that month would still have closed on two balances.
+  on the 1st. Otherwise, there's a day in that month, no earlier than the cause, that would close on
+  two balances if their timeline, anniversaries included, were cut short anywhere between the two.
 - Every history that's selected is compared. Those picked for review are exactly those whose new
   balance is lower than their old one.
 

@@ -129,7 +129,7 @@ fn find_parting(
   }
 
   claim if succeeds and result is some(parting) and not parting.figures.differ_by_rounding() {
-    any find_cause(timeline, rules, day, figures) returned at {
+    any find_first_cause(timeline, rules, day, figures) returned at {
       timeline == events
         and rules == policy
         and figures == parting.figures
@@ -146,7 +146,7 @@ fn find_parting(
   cause = if figures.differ_by_rounding() {
     rounding.find_origin(events, policy, last_day)
   } else {
-    find_cause(events, policy, last_day, figures)
+    find_first_cause(events, policy, last_day, figures)
   }
 
   Parting { month, cause: events[cause], figures }
@@ -168,10 +168,47 @@ fn first_difference(by_old: [Totals], by_new: [Totals]) -> Size? {
   none
 }
 
+// Finds the cause as of `last_day`. The cap may hide an earlier cause from that search, as when it
+// would have taken what a leave cost, but for a later vacation. So for as long as the balances were
+// already apart on the eve of the cause, this looks for the cause as of that day instead.
+fn find_first_cause(events: [Event], policy: Policy, last_day: Date, actual: Both) -> Size {
+  proved require is_career(events)
+
+  claim if succeeds {
+    result < events.size and (result == 0 or events[result].date <= last_day)
+  }
+
+  // It's the cause as of some day of that month.
+  claim if succeeds {
+    any find_cause(timeline, rules, day, figures) returned at {
+      timeline == events
+        and rules == policy
+        and figures == actual
+        and day.year_month() == last_day.year_month()
+        and day <= last_day
+        and at == result
+    }
+  }
+
+  var day = last_day
+  loop {
+    invariant day.year_month() == last_day.year_month() and day <= last_day
+
+    at = find_cause(events, policy, day, actual)
+    date = events[at].date
+    if date.year_month() != day.year_month() or date.day == 1 or date == events[0].date {
+      return at
+    }
+
+    day = Date { ..date, day: date.day - 1 }
+    earlier = events[..events.partition_point(event => event.date <= day)]
+    if not shows_the_difference(earlier, policy, day, actual) { return at }
+  }
+}
+
 // Replays the history up to `last_day` without its latest events, leaving out one more each time,
 // until that month's balances agree, or the figures that differ in it do. The last event to go is
-// the cause. This needs no knowledge of the old formula, and it passes over events that both
-// formulas treat alike. Returns the cause's position.
+// the cause. This passes over events that both formulas treat alike. Returns the cause's position.
 fn find_cause(events: [Event], policy: Policy, last_day: Date, actual: Both) -> Size {
   proved require is_career(events)
 
@@ -183,7 +220,7 @@ fn find_cause(events: [Event], policy: Policy, last_day: Date, actual: Both) -> 
     kept.is_prefix_of(events) and rules == policy and day == last_day
   }
 
-  // With the cause, the month closes on two balances, however few of the later events are kept.
+  // With the cause, that day closes on two balances, however few of the later events are kept.
   claim if succeeds {
     every count in result + 1..events.size {
       events[count].date > last_day or any replay(kept, _, _) returned replayed {

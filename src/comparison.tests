@@ -134,7 +134,8 @@ test "when carryover expires, the year's first vacation is named" (
     == ("2024-03", Event { date: first, change: :vacation(480) })
 }
 
-fn by_month(events: [Event], policy: Policy, day: Date) -> List<Both> {
+fn by_month(timeline: [Event], policy: Policy, day: Date) -> List<Both> {
+  events = timeline.filter(event => event.date <= day)
   by_new = accrual.accrue(periods.cut(events, policy, day), events, policy).months
   by_old = old.monthly_totals(events, policy, day)
   List.filled_by(by_old.size, at => Both { by_old: by_old[at], by_new: by_new[at] })
@@ -170,19 +171,29 @@ fn is_a_minute_of_earnings(month: Both) -> Bool {
 // This judges by what would have become of the balances, as an employee would.
 fn check_cause(career: Career, policy: Policy) {
   found = compare(career.history(), policy, career.as_of()).parting else return
-  if is_a_minute_of_earnings(found.figures) { return }  // The next test covers these.
+  if is_a_minute_of_earnings(found.figures) { return }  // The test of earnings covers these.
   day = last_day_of(found.month, career)
   events = old.timeline(career.history(), day)
   first = events.find(found.cause) else panic("the cause happened by the end of that month")
   end = first + events.count(event => event == found.cause)  // A row may be repeated.
 
-  // Stop the history at that event, or at any later one. The month closes on two balances each
-  // time, and at least once they aren't what they would have been without it.
+  // The cap may hide the cause by the month's end. So it can also show on the eve of a later event
+  // of that month, if the balances really were apart then.
+  var days: List<Date> = [day]
+  for event in events.filter(each => each.date > found.cause.date) {
+    eve = careers.later(event.date, -1)
+    if eve.year_month() == found.month and gaps(events, policy, eve).last() != 0 { days.push(eve) }
+  }
+
+  // Stop the history at that event, or at any later one. One of those days closes on two balances
+  // each time, and at least once they aren't what they would have been without it.
   var has_mattered = false
   for count in end..=events.size {
-    with_it = gaps(events[..count], policy, day)
-    expect with_it.last() != 0
-    if with_it != gaps(events[..first] + events[end..count], policy, day) { has_mattered = true }
+    (with_it, without_it) = (events[..count], events[..first] + events[end..count])
+    expect days.any(each => gaps(with_it, policy, each).last() != 0)
+    if days.any(each => gaps(with_it, policy, each) != gaps(without_it, policy, each)) {
+      has_mattered = true
+    }
   }
 
   // Or else it cost minutes that the cap would have taken in its place, but really didn't.
@@ -217,14 +228,17 @@ test "a statement from the day before the cause doesn't show that difference yet
   found = compare(career.history(), career.policy(), career.as_of()).parting else return
   eve = careers.later(found.cause.date, -1)
   if eve < career.hired() { return }
-  earlier = compare(career.history(), career.policy(), eve).parting else return
-  if is_a_minute_of_earnings(found.figures) or is_a_minute_of_earnings(earlier.figures) { return }
+  if is_a_minute_of_earnings(found.figures) { return }
+
+  var already = List<Text>()
+  if compare(career.history(), career.policy(), eve).parting is some(earlier)
+      and earlier.month == found.month
+      and not is_a_minute_of_earnings(earlier.figures) {
+    already = differing_figures(earlier.figures)
+  }
 
   // The balances may have been apart for another reason, which was undone by the month's end.
-  if earlier.month == found.month {
-    expect not differing_figures(earlier.figures)
-      .any(name => differing_figures(found.figures).has(name))
-  }
+  expect not differing_figures(found.figures).any(name => already.has(name))
 }
 
 fn differing_figures(month: Both) -> List<Text> {
