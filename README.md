@@ -68,7 +68,7 @@ out a crash.
 
 **Periods**
 - An employee's timeline is in date order, begins with their only hire, and has each of their events
-  up to `--as-of` once.
+  up to `--as-of` once. Its anniversaries are exactly those that the old module gave.
 - Their periods cover each day from the hire to `--as-of` exactly once, with that day's hours, tier
   and unpaid leave. A period ends only where one of those changes, or on `--as-of`.
 - Cutting any period in two without changing its terms gives the same totals and carryover.

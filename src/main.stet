@@ -61,6 +61,9 @@ fn compare_all(histories: [History], rules: Policy, as_of: Date) -> List<Compari
     result.map(each => each.employee) == histories.map(each => each.employee)
   }
 
+  // Each is compared under the given policy, up to the given day.
+  claim before comparison.compare(_, given, day) { given == rules and day == as_of }
+
   var comparisons = List<Comparison>()
   for each in histories {
     compared = comparison.compare(each, rules, as_of) catch e {

@@ -40,11 +40,22 @@ pub fn timeline(history: History, as_of: Date) -> List<Event> {
       == history.events.filter(event => event.date <= as_of)
   }
 
+  // The anniversaries are the old module's, each with its number of years, and there are no others.
+  claim if succeeds {
+    any Old.anniversaries(given, day) returned dates {
+      given == history.events.filter(event => event.date <= as_of)
+        and day == as_of
+        and has_anniversaries(result, dates)
+    }
+  }
+
   recorded = history.events.filter(event => event.date <= as_of)
   prove recorded[0] == history.events[0]
   prove is_timeline(recorded, as_of)
   var events = recorded, previous = recorded[0].date
-  for at, date in Old.anniversaries(recorded, as_of) {
+  dates = Old.anniversaries(recorded, as_of)
+  for at, date in dates {
+    invariant has_anniversaries(events, dates[..at])
     invariant is_timeline(events, as_of) and events[0] == recorded[0] and previous >= events[0].date
     invariant events.filter(event => event.change is not :anniversary(_)) == recorded
 
@@ -59,9 +70,20 @@ pub fn timeline(history: History, as_of: Date) -> List<Event> {
   events
 }
 
+spec fn has_anniversaries(events: [Event], dates: [Date]) -> Bool {
+  events.count(event => event.change is :anniversary(_)) == dates.size and every at, date in dates {
+    any event in events {
+      event.date == date and event.change is :anniversary(years) and years == at + 1
+    }
+  }
+}
+
 // Returns the old formula's totals at the end of each month of a timeline. The last ends on
 // `as_of`.
 pub fn monthly_totals(events: [Event], policy: Policy, as_of: Date) -> List<Totals> {
+  // They're the old module's own, for this timeline and policy.
+  claim if succeeds { Old.monthly_totals(events, policy, as_of) returned result }
+
   totals = Old.monthly_totals(events, policy, as_of)
   month_count = events[0].date.year_month().months_until(as_of.year_month()) + 1
   if totals.size != month_count { fail BadAnswer.months }
