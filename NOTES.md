@@ -12,6 +12,11 @@
 - **What if fewer hours put the cap below the balance?** The employee keeps the balance, and adds
   nothing to it until it's under the cap.
 - **Does unpaid leave stop the carryover clock?** No. Carryover expires during leave too.
+- **Should a parting of one minute count?** It does, even if it only comes from rounding. The
+  statement then explains that minute, and not a larger difference in a later month. The alternative
+  is to pass over such partings.
+- **Should a difference that's gone by the month's end count?** It doesn't. So at the cap, a statement
+  for the 10th can show a parting, and one for the 30th say that the balances have never parted.
 
 ## Rules that must always hold
 
@@ -28,7 +33,8 @@
 - Balances are for the end of the `--as-of` day, after that night's expiry. Later rows are checked,
   but don't count, and someone who is hired later gets no statement.
 - The balances are compared at the end of each month, and on the `--as-of` day. Both formulas prorate
-  the month of the hire, and a month that `--as-of` cuts short.
+  the month of the hire, and a month that `--as-of` cuts short. The old one applies its cap on that
+  day, as if the month had ended.
 - If it takes two events to part the balances, the earlier is named if they were still apart on the
   eve of the later, and otherwise the later. If each would part them alone, the earlier is named.
   Either way, the figure that it made differ has to differ at the end of that month.

@@ -21,8 +21,10 @@ The last command prints one statement, and no review list. Part of it reads:
     Closing balance  22:30  45:00
 
 The exit code is 0 for a report, even if people are listed for review, 1 if the old module fails, 2
-for bad input and 3 if output was lost. 10,000 employees with 2.4 million rows take about 50 seconds,
-mostly in Python.
+for bad input or a missing part of out/, 3 if output was lost, and 101 for a crash, as when Python is
+killed. 10,000 employees with 2.4 million rows take about 50 seconds, mostly in Python. Each row
+between a cause and its parting costs a replay, so carryover that lasts for years makes a run several
+times slower.
 
 ## Input
 
@@ -105,7 +107,9 @@ These are only tested, on examples and on generated careers:
 - **That the cause is the right event.** It has to have made a difference to the balances, or have
   cost minutes that the cap would otherwise have taken. Where nothing expires or is lost to the cap,
   the events before it mustn't have parted the balances in that month already. Where something does,
-  that's tested only on histories that are built around a known cause.
+  that's tested only on histories that are built around a known cause. A statement for the day before
+  it mustn't show that difference yet. A minute of earnings has to be traced to the change that left
+  a part of a minute behind.
 - **Reading the history and printing.** The command's printed totals and review list are compared
   with the models.
 
