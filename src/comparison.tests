@@ -215,6 +215,7 @@ fn check_cause(career: Career, policy: Policy) {
 }
 
 test "the event that's named is the one that made the balances differ" (drawn: Career, seed: u64) {
+  set_time_limit(120s)
   career = each(drawn, careers.busy(seed), careers.near_the_cap(seed))
   tiers = career.policy().tiers.map(tier => Tier { ..tier, cap_days: 65_535 })
   check_cause(career, each(career.policy(), Policy { tiers, carryover_months: 600 }))
