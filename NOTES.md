@@ -2,21 +2,7 @@
 
 ## Open questions for the owner
 
-- **Is this the old formula?** SPEC.md has the builder write the old module, and doesn't say what it
-  does. It credits a month at a time on the terms of the month's first day, cuts the balance down to
-  the cap at each month's end, and spends the newest days first.
-- **What happens when someone leaves?** SPEC.md has no leaving, payout or rehire, so a history can't
-  record one. Give the command current staff only.
-- **May vacation be taken before it's earned?** It's recorded, since it happened. The balance goes
-  below zero, and later earnings repay it.
-- **What if fewer hours put the cap below the balance?** The employee keeps the balance, and adds
-  nothing to it until it's under the cap.
-- **Does unpaid leave stop the carryover clock?** No. Carryover expires during leave too.
-- **Should a parting of one minute count?** It does, even if it only comes from rounding. The
-  statement then explains that minute, and not a larger difference in a later month. The alternative
-  is to pass over such partings.
-- **Should a difference that's gone by the month's end count?** It doesn't. So at the cap, a statement
-  for the 10th can show a parting, and one for the 30th say that the balances have never parted.
+None.
 
 ## Rules that must always hold
 
@@ -27,6 +13,9 @@
 5. The cap only stops me from adding to my balance. It never takes what I already have.
 6. Rounding never costs me a minute.
 7. My statement names the first month in which the balances differ, and the event that did it.
+8. The lines of my explanation add up, to the minute, to the difference between my two balances.
+9. Rounding never hides a real difference: that line is at most one minute for each of my periods.
+10. Asking for an explanation changes none of my figures, nor whether I'm listed for review.
 
 ## Other rules that a user would notice
 
@@ -35,6 +24,8 @@
 - The balances are compared at the end of each month, and on the `--as-of` day. Both formulas prorate
   the month of the hire, and a month that `--as-of` cuts short. The old one applies its cap on that
   day, as if the month had ended.
+- A parting of one minute counts, even if a larger one follows. One that's gone by the month's end
+  doesn't, so a statement for the 10th can show a parting that one for the 30th doesn't.
 - If it takes two events to part the balances, the earlier is named if they were still apart on the
   eve of the later, and otherwise the later. If each would part them alone, the earlier is named.
   Either way, the figure that it made differ has to differ at the end of that month.
@@ -46,6 +37,9 @@
   earnings come after them.
 - A vacation row is charged in full on its date. Record one that spans an expiry as two rows.
   Repeated vacation rows all count.
+- Vacation may be taken in advance. The balance goes below zero, and later earnings repay it.
+- If the cap falls below the balance, the new formula adds nothing until the balance is under it.
+- Carryover expires during unpaid leave too.
 - A row that's malformed, or that contradicts another, stops the whole run, and its line is named.
   That includes vacation during unpaid leave, and two different working weeks from the same day.
 - A leave that begins on the day of a return continues the earlier leave.
@@ -55,3 +49,16 @@
 - The cap is rounded down to a whole minute. A part of a minute is carried forward, and isn't shown.
 - Employees are told apart by their exact name or id, apart from spaces around it. Statements are in
   the byte order of those names, and the review list has the largest fall first.
+- An explanation covers the months after the last month's end at which the balances were equal, or
+  every month if there's none. If they're equal on the `--as-of` day, there's nothing to explain.
+- Each of its months, cut short by the hire and `--as-of`, has a line for each period's part of it,
+  then one for the cap, then one for expiry. A line whose Change is zero is left out.
+- A line of earnings sets the period's terms against those of the month's first day, and rounds what
+  each earns to the nearest minute, halves up. Leave, in the period or else on that first day, is
+  named ahead of hours and seniority. A new tier with the same days a year isn't new seniority.
+- The `rounding` line is what the other lines leave over. It can be below zero without breaking rule
+  6, since the lines are rounded, while the balances carry their part of a minute forward.
+- If the old module's figures can't be explained within rule 9, or have days expire in the wrong
+  month, an explained run stops as it does for any bad answer from that module.
+- `Mainly` names the lowest sum of an employee's lines. Hours with seniority count as `hours`, and a
+  tie goes to the first of `leave`, `hours`, `seniority`, `cap`, `expiry` and `rounding`.

@@ -39,6 +39,8 @@ in any order. Times are written as `40` or `37:30`, both here and in the stateme
 | `returned` | the first day back | empty |
 | `vacation` | the day on which it's charged | the time taken |
 
+Leaving can't be recorded, so give the command current staff only.
+
 The policy is a JSON file like sample/policy.json. Each tier gives the `days_per_year` and the
 `cap_days` that apply `from_years` of service on. A day is a fifth of the employee's working week. A
 year's unused days expire when `carryover_months` of the next year have passed, so 3 means the end
