@@ -1,8 +1,9 @@
 // Runs both formulas on one history, and finds where and why their balances part.
 import time { Date, YearMonth }
 import ./accrual
+import ./explanation { Explanation }
 import ./history { Event, History, is_career, is_timeline }
-import ./ledger { Lot, Totals, adds_up }
+import ./ledger { Lot, Totals, adds_up, last_month }
 import ./old
 import ./periods { Period }
 import ./policy { Policy }
@@ -20,10 +21,11 @@ pub data Comparison {
   totals: Both,
   carried: List<Lot>,
   parting: Parting?,
+  explanation: Explanation?,  // There's one if it was asked for.
 }
 
 // The employee has to have been hired by `as_of`.
-pub fn compare(history: History, policy: Policy, as_of: Date) -> Comparison {
+pub fn compare(history: History, policy: Policy, as_of: Date, explain: Bool = false) -> Comparison {
   claim if succeeds { adds_up(result.totals.by_new) }
   claim if succeeds and result.parting is none {
     result.totals.by_old.remaining == result.totals.by_new.remaining
@@ -33,16 +35,22 @@ pub fn compare(history: History, policy: Policy, as_of: Date) -> Comparison {
   claim before old.timeline(given, day) { given == history and day == as_of }
   claim if succeeds {
     result.employee == history.employee and any old.timeline(_, _) returned events {
-      any compare_timeline(_, timeline, rules, day) returned compared {
+      any compare_timeline(_, timeline, rules, day, _) returned compared {
         timeline == events and rules == policy and day == as_of and compared == result
       }
     }
   }
 
-  compare_timeline(history.employee, old.timeline(history, as_of), policy, as_of)
+  compare_timeline(history.employee, old.timeline(history, as_of), policy, as_of, explain)
 }
 
-fn compare_timeline(employee: Str, events: [Event], policy: Policy, as_of: Date) -> Comparison {
+fn compare_timeline(
+  employee: Str,
+  events: [Event],
+  policy: Policy,
+  as_of: Date,
+  explain: Bool,
+) -> Comparison {
   proved require is_timeline(events, as_of)
 
   claim if succeeds {
@@ -79,6 +87,11 @@ fn compare_timeline(employee: Str, events: [Event], policy: Policy, as_of: Date)
     },
     carried: accrued.ledger.carried,
     parting,
+    explanation: if explain {
+      explanation.explain(cut, policy, old_months, accrued.months)
+    } else {
+      none
+    },
   }
 }
 
@@ -302,17 +315,4 @@ fn differs_in(a: Both, b: Both, figure: fn(Totals) -> Int) -> Bool {
 
 fn last_month_of(by_old: [Totals], by_new: [Totals]) -> Both {
   Both { by_old: last_month(by_old), by_new: last_month(by_new) }
-}
-
-// Turns running totals into the last month's own figures.
-fn last_month(months: [Totals]) -> Totals {
-  end = months[months.size - 1]
-  start = months.get(months.size - 2) else return end
-  Totals {
-    earned: end.earned - start.earned,
-    taken: end.taken - start.taken,
-    expired: end.expired - start.expired,
-    lost_to_cap: end.lost_to_cap - start.lost_to_cap,
-    remaining: end.remaining,
-  }
 }

@@ -19,6 +19,7 @@ pub table BadAnswer | message: LogLine {
   anniversaries     | "its anniversaries are out of order, or outside the employment"
   months            | "it didn't give one balance for each month"
   totals            | "its totals don't add up"
+  unexplained       | "its totals don't follow the old formula, so they can't be explained"
 }
 
 BadAnswer is Shown {

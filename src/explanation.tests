@@ -1,0 +1,90 @@
+import ./comparison
+import ./policy { Tier }
+import ./samples { date, history_of, sample_policy }
+
+const hire = "2023-01-01,hired,40"
+
+fn explained(rows: [Str], as_of: Str, policy: Policy = sample_policy()) -> Explanation {
+  comparison.compare(history_of(rows), policy, date(as_of), explain: true).explanation
+    else panic("it was asked for")
+}
+
+fn line(first: Str, last: Str, reason: Reason, by_old: Int, by_new: Int) -> Line {
+  Line { first: date(first), last: date(last), reason, by_old, by_new }
+}
+
+test "an explanation begins after the last month that closed on equal balances" {
+  rows = [hire, "2023-06-16,hours,48", "2024-06-21,leave,"]
+  expect explained(rows, "2024-06-30") == Explanation {
+    agreed_on: date("2024-05-31"),
+    lines: [line("2024-06-21", "2024-06-30", :on_leave, 384, 0)],
+    rounding: 0,
+    in_all: -384,
+  }
+
+  expect explained(rows, "2024-06-20")
+    == Explanation { agreed_on: date("2024-06-20"), lines: [], rounding: 0, in_all: 0 }
+}
+
+test "the month of the hire opens on the terms of that day" {
+  rows = ["2023-06-06,hired,40", "2023-06-06,leave,", "2023-06-11,returned,", "2023-06-16,hours,20"]
+  expect explained(rows, "2023-06-25") == Explanation {
+    agreed_on: none,
+    lines: [
+      line("2023-06-11", "2023-06-15", :after_leave, 0, 160),
+      line("2023-06-16", "2023-06-25", :after_leave, 0, 160),
+    ],
+    rounding: 0,
+    in_all: 320,
+  }
+}
+
+test "the hire and the given day cut the cap's line short" {
+  policy = Policy {
+    ..sample_policy(),
+    tiers: [Tier { from_years: 0, days_per_year: 24, cap_days: 1 }],
+  }
+
+  expect explained(["2023-06-06,hired,40", "2023-06-25,vacation,8"], "2023-06-25", policy).lines
+    == [line("2023-06-06", "2023-06-25", :lost_to_cap, 0, 128)]
+}
+
+test "a tier that only moves the cap isn't new seniority" {
+  tiers: List<Tier> = [
+    Tier { from_years: 0, days_per_year: 24, cap_days: 60 },
+    Tier { from_years: 1, days_per_year: 24, cap_days: 90 },
+  ]
+
+  rows = ["2023-06-11,hired,40", "2024-06-21,hours,20"]
+  expect explained(rows, "2024-06-30", Policy { ..sample_policy(), tiers }).lines
+    == [line("2024-06-21", "2024-06-30", :new_hours, 320, 160)]
+}
+
+test "half a minute is rounded up, on both sides" {
+  // A week of February earns 240.5 minutes on the first terms, and 120.5 on the second.
+  expect explained(["2023-02-01,hired,40:05", "2023-02-22,hours,20:05"], "2023-02-28").lines
+    == [line("2023-02-22", "2023-02-28", :new_hours, 241, 121)]
+}
+
+test "an expiry names the year of its days, however long carryover lasts" {
+  (months, day) = each((0, "2023-12-31"), (12, "2024-12-31"), (14, "2025-02-28"))
+  policy = Policy { ..sample_policy(), carryover_months: u16(months) }
+  found =
+    explained([hire, "2023-06-16,leave,", "2024-06-21,returned,", "2024-07-01,leave,"], day, policy)
+  if months == 0 {
+    expect found.in_all == 0  // Nothing is left by either formula.
+  } else {
+    expect found.lines.last() == line(day, day, :expired(2023), 96 * 60, 88 * 60)
+  }
+}
+
+test "figures that the old formula wouldn't give aren't passed off as rounding" {
+  usual = Totals { earned: 960, taken: 0, expired: 0, lost_to_cap: 0, remaining: 960 }
+  odd = each(
+    Totals { ..usual, earned: 962, remaining: 962 },
+    Totals { ..usual, earned: 958, remaining: 958 },
+    Totals { ..usual, expired: 1, remaining: 959 },
+  )
+  cut = comparison.compare(history_of([hire]), sample_policy(), date("2023-01-31")).periods
+  expect explain(cut, sample_policy(), [odd], [usual]) fails BadAnswer.unexplained
+}
