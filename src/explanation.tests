@@ -1,4 +1,7 @@
-import ./comparison
+import random
+import ./careers { Career }
+import ./comparison { Comparison }
+import ./models
 import ./policy { Tier }
 import ./samples { date, history_of, sample_policy }
 
@@ -87,4 +90,36 @@ test "figures that the old formula wouldn't give aren't passed off as rounding" 
   )
   cut = comparison.compare(history_of([hire]), sample_policy(), date("2023-01-31")).periods
   expect explain(cut, sample_policy(), [odd], [usual]) fails BadAnswer.unexplained
+}
+
+test "every explanation agrees with a model that goes day by day" (drawn: Career, seed: u64) {
+  set_time_limit(120s)
+  career = each(drawn, careers.busy(seed), careers.near_the_cap(seed))
+  compared = comparison.compare(career.history(), career.policy(), career.as_of(), explain: true)
+  expect compared.explanation == models.explained(career)
+}
+
+test "asking for an explanation changes nothing else" (drawn: Career, seed: u64) {
+  set_time_limit(120s)
+  career = each(drawn, careers.busy(seed), careers.near_the_cap(seed))
+  compared = comparison.compare(career.history(), career.policy(), career.as_of(), explain: true)
+  expect comparison.compare(career.history(), career.policy(), career.as_of())
+    == Comparison { ..compared, explanation: none }
+}
+
+// The weeks are minutes apart, so the balances often agree while their parts of a minute don't.
+test "rounding is within a minute for each period that the table covers" (seed: u64) {
+  var rng = random.new(seed), day = date("2023-01-01"), rows: List<Text> = [hire]
+  for _ in 0..1 + rng.below(each(3, 40)) {
+    day = careers.later(day, 1 + rng.below(20))
+    rows.push("{day},hours,40:0{rng.below(10)}")
+  }
+
+  as_of = careers.later(day, rng.below(90))
+  compared =
+    comparison.compare(history_of(rows.map(row => row[..])), sample_policy(), as_of, explain: true)
+  found = compared.explanation else panic("it was asked for")
+  agreed_on = found.agreed_on else date("2022-12-31")
+  expect found.rounding.abs()
+    <= compared.periods.count(period => period.last > agreed_on.day_number())
 }

@@ -2,7 +2,11 @@
 // program, and each formula gives its running totals at the end of every month.
 import time { Date }
 import ./careers { Career }
+import ./explanation { Explanation, Line, Reason }
+import ./history { Event }
 import ./ledger { Totals }
+import ./periods { Terms }
+import ./policy { Policy, WeeklyMinutes }
 
 // This has no periods, lots or anniversaries: it counts days of service, and queues every single
 // minute with the day after which it expires.
@@ -136,4 +140,97 @@ pub fn old_formula(career: Career) -> List<Totals> {
   }
 
   months
+}
+
+// Explains the difference between the two models above. It finds each day's terms from the rows,
+// and takes a run of days with the same terms for a period.
+pub fn explained(career: Career) -> Explanation {
+  by_old = old_formula(career)
+  by_new = new_formula(career)
+  events = career.history().events
+  service = anniversaries(career)
+  policy = career.policy()
+  every_day = career.hired().through(career.as_of())
+  var agreed_on: Date? = none, lines = List<Line>(), listed = 0, in_all = 0
+  for at, month in career.hired().year_month().through(career.as_of().year_month()) {
+    days = every_day.filter(day => day.year_month() == month)
+    (first, last) = (days[0], days[days.size - 1])
+    opening = terms_on(first, events, service, policy)
+    for run in days.chunks_by(day => terms_on(day, events, service, policy)) {
+      line = earning_line(run, terms_on(run[0], events, service, policy), opening)
+      lines.push(line)
+      listed += line.by_new - line.by_old
+    }
+
+    capped = Line {
+      first,
+      last,
+      reason: :lost_to_cap,
+      by_old: rise(by_old, at, totals => totals.lost_to_cap),
+      by_new: rise(by_new, at, totals => totals.lost_to_cap),
+    }
+
+    expired = Line {
+      first: last,
+      last,
+      reason: :expired((month.year * 12 + month.month - policy.carryover_months) / 12 - 1),
+      by_old: rise(by_old, at, totals => totals.expired),
+      by_new: rise(by_new, at, totals => totals.expired),
+    }
+
+    for line in [capped, expired] {
+      lines.push(line)
+      listed += line.by_old - line.by_new
+    }
+
+    in_all = by_new[at].remaining - by_old[at].remaining
+    if in_all == 0 {
+      agreed_on = last
+      lines.clear()
+      listed = 0
+    }
+  }
+
+  lines.retain(line => line.by_old != line.by_new)
+  Explanation { agreed_on, lines, rounding: in_all - listed, in_all }
+}
+
+fn terms_on(day: Date, events: [Event], service: [Date], policy: Policy) -> Terms {
+  var weekly: WeeklyMinutes = 0, is_on_leave = false
+  for event in events.filter(event => event.date <= day) {
+    if event.change is :hired(week) | :hours(week) { weekly = week }
+    if event.change is :leave | :returned { is_on_leave = event.change is :leave }
+  }
+
+  years = service.count(anniversary => anniversary <= day)
+  tier = policy.tiers.filter(tier => tier.from_years <= years).reversed()[0]
+  Terms { weekly, tier, is_on_leave }
+}
+
+fn earning_line(days: [Date], terms: Terms, opening: Terms) -> Line {
+  reason: Reason = if terms.is_on_leave {
+    :on_leave
+  } else if opening.is_on_leave {
+    :after_leave
+  } else if terms.tier.days_per_year == opening.tier.days_per_year {
+    :new_hours
+  } else if terms.weekly == opening.weekly {
+    :new_seniority
+  } else {
+    :new_hours_and_seniority
+  }
+
+  (first, last) = (days[0], days[days.size - 1])
+  Line { first, last, reason, by_old: rounded(days, opening), by_new: rounded(days, terms) }
+}
+
+fn rounded(days: [Date], terms: Terms) -> Int {
+  if terms.is_on_leave { return 0 }
+  exact = days.size * terms.weekly * terms.tier.days_per_year
+  divisor = 5 * 12 * days[0].year_month().last_day().day
+  exact / divisor + Int(exact % divisor * 2 >= divisor)
+}
+
+fn rise(months: [Totals], at: Int, figure: fn(Totals) -> Int) -> Int {
+  figure(months[at]) - if at == 0 { 0 } else { figure(months[at - 1]) }
 }
