@@ -15,6 +15,10 @@ pub fn show(minutes: Int) -> Text {
   "{sign}{minutes.abs() / 60}:{(minutes.abs() % 60).zero_pad(2)}"
 }
 
+pub fn show_signed(minutes: Int) -> Text {
+  if minutes > 0 { "+{show(minutes)}" } else { show(minutes) }
+}
+
 test parse {
   "40"                   => 2400
   "37:30"                => 2250
@@ -32,6 +36,11 @@ test show {
   0    => "0:00"
   2250 => "37:30"
   -5   => "-0:05"
+}
+
+test show_signed {
+  1350 => "+22:30"
+  -1   => "-0:01"
 }
 
 test "what's shown reads back" (minutes: u32) { expect parse(show(minutes)) == Int(minutes) }

@@ -1,4 +1,4 @@
-// vacation HISTORY --policy FILE --as-of DATE [--employee NAME]
+// vacation HISTORY --policy FILE --as-of DATE [--employee NAME] [--explain]
 //
 // Prints each employee's vacation statement, with the balances by the old formula and the new one,
 // and then the list of those whose balance would fall.
@@ -18,6 +18,7 @@ data Options {
   policy: cli.File,   // a JSON file with the seniority tiers and how long carryover lasts
   as_of: Date,        // count to the end of this day, such as 2026-12-31
   employee: Text?,    // print only this employee's statement
+  explain: Bool,      // end each statement with what makes up the difference between its balances
 }
 
 Options is cli.Cli {
@@ -55,18 +56,23 @@ fn read_histories(options: Options) -> List<History> {
   histories
 }
 
-fn compare_all(histories: [History], rules: Policy, as_of: Date) -> List<Comparison> {
+fn compare_all(
+  histories: [History],
+  rules: Policy,
+  as_of: Date,
+  explain: Bool,
+) -> List<Comparison> {
   // Nobody is skipped, and so missed by the review.
   claim if succeeds {
     result.map(each => each.employee) == histories.map(each => each.employee)
   }
 
   // Each is compared under the given policy, up to the given day.
-  claim before comparison.compare(_, given, day) { given == rules and day == as_of }
+  claim before comparison.compare(_, given, day, _) { given == rules and day == as_of }
 
   var comparisons = List<Comparison>()
   for each in histories {
-    compared = comparison.compare(each, rules, as_of) catch e {
+    compared = comparison.compare(each, rules, as_of, explain) catch e {
       fail Failure { exit_code: 1, message: "the old module failed for {each.employee}: {e}" }
     }
 
@@ -79,7 +85,7 @@ fn compare_all(histories: [History], rules: Policy, as_of: Date) -> List<Compari
 // Nothing is printed until every employee has been compared, so a failure leaves no partial report.
 fn run(options: Options) {
   rules = read_policy(options.policy)
-  comparisons = compare_all(read_histories(options), rules, options.as_of)
+  comparisons = compare_all(read_histories(options), rules, options.as_of, options.explain)
   var sections = comparisons.map(compared => statement.write(compared, rules, options.as_of))
   if options.employee is none { sections.push(review.write(comparisons)) }
   io.write_stdout(sections.join("\n")) catch e {

@@ -133,3 +133,51 @@ test "a bad answer from the old module stops the run" with scenarios {
     }
   })
 }
+
+// Returns what `--explain` adds to the end of each statement, and then the review list.
+fn explanations(rows: Str, options: Str, rules: Str = policy_json) -> Text {
+  var added = ""
+  with_tool(() => {
+    scenarios.write_file("staff.csv", rows)
+    scenarios.write_file("policy.json", rules)
+    plain = run_command("staff.csv --policy policy.json {options}")
+    explained = run_command("staff.csv --policy policy.json {options} --explain")
+    expect explained.exit_code == 0 and explained.stderr == ""
+
+    plain_sections = plain.stdout.split_text("\n== ").list()
+    sections = explained.stdout.split_text("\n== ").list()
+    expect sections.size == plain_sections.size
+    for at, section in sections {
+      if section.starts_with("For review") {
+        added.add("== {section}")
+      } else {
+        expect section.starts_with(plain_sections[at] + "\n")
+        added.add(section.trim_prefix(plain_sections[at] + "\n"))
+      }
+    }
+  })
+
+  added
+}
+
+test "one employee's difference is explained, from the hire if the balances never agreed"
+    with scenarios {
+  rows = """
+    employee,date,event,hours
+    Dee,2026-04-06,hired,40:00
+    Dee,2026-04-21,leave,
+    Dee,2026-06-11,returned,
+    Dee,2026-06-25,hours,20:00
+    Ed,2026-01-01,hired,40:00
+    """
+
+  expect explanations(rows, "--as-of 2026-06-15 --employee Dee") == """
+    Since employment began:
+
+    From        To          Reason                      Old   New  Change
+    2026-04-21  2026-04-30  earned on unpaid leave     5:20  0:00   -5:20
+    2026-06-11  2026-06-15  earned after unpaid leave  0:00  2:40   +2:40
+                            in all                                  -2:40
+
+    """
+}

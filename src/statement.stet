@@ -3,24 +3,26 @@ import printf
 import time { Date }
 import unicode
 import ./comparison { Both, Comparison, Parting }
+import ./explanation { Explanation, Reason }
 import ./history { Change }
 import ./hours
 import ./periods { Period }
 import ./policy { Policy }
 
 pub fn write(compared: Comparison, policy: Policy, as_of: Date) -> Text {
-  paragraphs: List<Text> = [
+  var paragraphs: List<Text> = [
     "== {printf.replace_control_chars(compared.employee)}: vacation to the end of {as_of} ==\n",
     periods_table(compared.periods),
     figures_table("Since the hire", compared.totals),
     verdict(compared.totals) + carryover(compared, policy),
     if compared.parting is some(parting) {
-      explain(parting)
+      parting_section(parting)
     } else {
       "The balances have never parted.\n"
     },
   ]
 
+  if compared.explanation is some(explained) { paragraphs.push(explanation_section(explained)) }
   paragraphs.join("\n")
 }
 
@@ -76,7 +78,7 @@ fn carryover(compared: Comparison, policy: Policy) -> Text {
   lines
 }
 
-fn explain(parting: Parting) -> Text {
+fn parting_section(parting: Parting) -> Text {
   month = "{time.month_names[parting.month.month - 1]} {parting.month.year}"
   "The balances first part in {month}.\n"
     + "The cause: on {parting.cause.date}, {describe(parting.cause.change)}.\n\n"
@@ -91,5 +93,47 @@ fn describe(change: Change) -> Text {
     :leave => "unpaid leave began"
     :returned => "work resumed after unpaid leave"
     :vacation(minutes) => "{hours.show(minutes)} of vacation was taken"
+  }
+}
+
+fn explanation_section(explained: Explanation) -> Text {
+  if explained.in_all == 0 { return "There is no difference to explain.\n" }
+
+  heading = if explained.agreed_on is some(day) {
+    "Since the balances last agreed, on {day}:"
+  } else {
+    "Since employment began:"
+  }
+
+  var rows: List<List<Text>> = [["From", "To", "Reason", "Old", "New", "Change"]]
+  for line in explained.lines {
+    rows.push([
+      "{line.first}",
+      "{line.last}",
+      describe_reason(line.reason),
+      hours.show(line.by_old),
+      hours.show(line.by_new),
+      hours.show_signed(line.change()),
+    ])
+  }
+
+  if explained.rounding != 0 { rows.push(closing_row("rounding", explained.rounding)) }
+  rows.push(closing_row("in all", explained.in_all))
+  heading + "\n\n" + unicode.format_table(rows, [:left, :left, :left, :right, :right, :right])
+}
+
+fn closing_row(label: Str, change: Int) -> List<Text> {
+  ["", "", label, "", "", hours.show_signed(change)]
+}
+
+fn describe_reason(reason: Reason) -> Text {
+  match reason {
+    :on_leave => "earned on unpaid leave"
+    :after_leave => "earned after unpaid leave"
+    :new_hours => "earned with new hours"
+    :new_seniority => "earned with new seniority"
+    :new_hours_and_seniority => "earned with new hours and seniority"
+    :lost_to_cap => "lost to the cap"
+    :expired(year) => "expired from {year}"
   }
 }

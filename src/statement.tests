@@ -65,3 +65,10 @@ test "each kind of cause is put into words" {
   expect statement([hire, "2024-02-05,vacation,7:30"], "2024-03-31")
     .contains("on 2024-02-05, 7:30 of vacation was taken.")
 }
+
+test "equal balances leave nothing to explain" {
+  as_of = date("2023-06-15")
+  compared = comparison.compare(history_of([hire]), sample_policy(), as_of, explain: true)
+  expect write(compared, sample_policy(), as_of)
+    == statement([hire], "2023-06-15") + "\nThere is no difference to explain.\n"
+}
