@@ -16,6 +16,17 @@ pub type Reason =
   | lost_to_cap
   | expired(time.Year)
 
+// What a fall can mainly come from. A tie goes to the first.
+pub type Category = leave | hours | seniority | cap | expiry | rounding
+
+table category_of(reason: Reason) -> Category {
+  :on_leave or :after_leave              => :leave
+  :new_hours or :new_hours_and_seniority => :hours
+  :new_seniority                         => :seniority
+  :lost_to_cap                           => :cap
+  :expired(_)                            => :expiry
+}
+
 // The minutes that each formula earned or lost for one reason, from `first` to `last`.
 pub data Line { first: Date, last: Date, reason: Reason, by_old: Int, by_new: Int }
 
@@ -25,6 +36,15 @@ pub data Explanation { agreed_on: Date?, lines: List<Line>, rounding: Int, in_al
 // Returns what the line adds to the new balance, as against the old one.
 pub fn Line.change(self) -> Int {
   if @reason is :lost_to_cap | :expired(_) { @by_old - @by_new } else { @by_new - @by_old }
+}
+
+pub fn Explanation.mainly(self) -> Category {
+  Category.all.min_by(category => @sum_under(category)) else panic("there are categories")
+}
+
+fn Explanation.sum_under(self, category: Category) -> Int {
+  if category is :rounding { return @rounding }
+  @lines.sum(line => if category_of(line.reason) == category { line.change() } else { 0 })
 }
 
 // `by_old` and `by_new` are the running totals for each month of the periods.

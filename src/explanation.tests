@@ -92,6 +92,39 @@ test "figures that the old formula wouldn't give aren't passed off as rounding" 
   expect explain(cut, sample_policy(), [odd], [usual]) fails BadAnswer.unexplained
 }
 
+fn mainly_of(changes: [(Reason, Int, Int)], rounding: Int = 0) -> Category {
+  lines = changes.map(
+    ((reason, by_old, by_new)) => line("2024-03-31", "2024-03-31", reason, by_old, by_new)
+  )
+  in_all = lines.sum(each => each.change()) + rounding
+  Explanation { agreed_on: none, lines, rounding, in_all }.mainly()
+}
+
+test "a fall is mainly from the lowest sum, and not the largest line" {
+  expect mainly_of([(:on_leave, 9, 0), (:after_leave, 0, 8), (:new_seniority, 5, 3)]) == :seniority
+  expect mainly_of([(:new_hours, 2, 0), (:new_hours_and_seniority, 2, 0), (:on_leave, 3, 0)])
+    == :hours
+  expect mainly_of([
+    (:lost_to_cap, 9, 0),
+    (:expired(2022), 0, 4),
+    (:expired(2023), 0, 4),
+    (:on_leave, 5, 0),
+  ]) == :expiry
+}
+
+test "a tie goes to the first of leave, hours, seniority, cap, expiry and rounding" {
+  tied: List<(Reason, Int, Int)> = [
+    (:on_leave, 1, 0),
+    (:new_hours, 1, 0),
+    (:new_seniority, 1, 0),
+    (:lost_to_cap, 0, 1),
+    (:expired(2023), 0, 1),
+  ]
+  at = each(0..6)
+  expect mainly_of(tied[at..].reversed(), rounding: -1).name
+    == ["leave", "hours", "seniority", "cap", "expiry", "rounding"][at]
+}
+
 test "every explanation agrees with a model that goes day by day" (drawn: Career, seed: u64) {
   set_time_limit(120s)
   career = each(drawn, careers.busy(seed), careers.near_the_cap(seed))

@@ -136,7 +136,7 @@ test "a bad answer from the old module stops the run" with scenarios {
 
 // Returns what `--explain` adds to the end of each statement, and then the review list.
 fn explanations(rows: Str, options: Str, rules: Str = policy_json) -> Text {
-  var added = ""
+  var added = List<Text>()
   with_tool(() => {
     scenarios.write_file("staff.csv", rows)
     scenarios.write_file("policy.json", rules)
@@ -149,15 +149,15 @@ fn explanations(rows: Str, options: Str, rules: Str = policy_json) -> Text {
     expect sections.size == plain_sections.size
     for at, section in sections {
       if section.starts_with("For review") {
-        added.add("== {section}")
+        added.push("== {section}")
       } else {
         expect section.starts_with(plain_sections[at] + "\n")
-        added.add(section.trim_prefix(plain_sections[at] + "\n"))
+        added.push(section.trim_prefix(plain_sections[at] + "\n"))
       }
     }
   })
 
-  added
+  added.join("\n")
 }
 
 test "one employee's difference is explained, from the hire if the balances never agreed"
@@ -178,6 +178,175 @@ test "one employee's difference is explained, from the hire if the balances neve
     2026-04-21  2026-04-30  earned on unpaid leave     5:20  0:00   -5:20
     2026-06-11  2026-06-15  earned after unpaid leave  0:00  2:40   +2:40
                             in all                                  -2:40
+
+    """
+}
+
+fn capped_at(days: Int) -> Text {
+  """
+    \{"carryover_months": 3, "tiers": [\{"from_years": 0, "days_per_year": 24, "cap_days": {days}}]}
+    """
+}
+
+test "a fall is explained even if the balances first parted by a rise" with scenarios {
+  rows = """
+    employee,date,event,hours
+    Ann Berg,2025-01-01,hired,40:00
+    Ann Berg,2025-08-04,vacation,120:00
+    Ann Berg,2026-05-11,leave,
+    Ann Berg,2026-06-01,returned,
+    Ann Berg,2026-08-03,vacation,80:00
+    Bo Chen,2024-03-18,hired,37:30
+    Bo Chen,2024-09-02,vacation,112:30
+    Bo Chen,2025-02-17,vacation,22:30
+    Bo Chen,2025-07-07,vacation,150:00
+    Bo Chen,2026-04-15,hours,30:00
+    Bo Chen,2026-07-06,vacation,120:00
+    Cy Diaz,2026-02-09,hired,20:00
+    Cy Diaz,2026-10-12,vacation,20:00
+    """
+
+  expect explanations(rows, "--as-of 2026-12-31") == """
+    Since the balances last agreed, on 2026-04-30:
+
+    From        To          Reason                    Old   New  Change
+    2026-05-11  2026-05-31  earned on unpaid leave  10:50  0:00  -10:50
+                            rounding                              -0:01
+                            in all                               -10:51
+
+    Since the balances last agreed, on 2025-02-28:
+
+    From        To          Reason                       Old    New  Change
+    2025-03-31  2025-03-31  expired from 2024          29:16   6:46  +22:30
+    2026-03-18  2026-03-31  earned with new seniority   6:46   8:28   +1:42
+    2026-03-31  2026-03-31  expired from 2025           7:30  30:00  -22:30
+    2026-04-15  2026-04-30  earned with new hours      10:00   8:00   -2:00
+                            in all                                    -0:18
+
+    There is no difference to explain.
+
+    == For review: 2 of 3 balances would fall ==
+
+    Employee     Old     New   Fall  Parted   Mainly
+    Ann Berg  112:00  101:09  10:51  2026-05  leave
+    Bo Chen    63:45   63:27   0:18  2025-03  hours
+
+    """
+}
+
+test "a month has a line for each change of terms" with scenarios {
+  rows = """
+    employee,date,event,hours
+    Fay,2024-06-11,hired,40:00
+    Fay,2024-12-02,vacation,106:40
+    Fay,2025-12-01,vacation,192:00
+    Fay,2026-06-21,hours,20:00
+    """
+
+  expect explanations(rows, "--as-of 2026-06-30") == """
+    Since the balances last agreed, on 2026-05-31:
+
+    From        To          Reason                                Old   New  Change
+    2026-06-11  2026-06-20  earned with new seniority            5:20  6:40   +1:20
+    2026-06-21  2026-06-30  earned with new hours and seniority  5:20  3:20   -2:00
+                            in all                                            -0:40
+
+    == For review: 1 of 1 balance would fall ==
+
+    Employee    Old    New  Fall  Parted   Mainly
+    Fay       96:00  95:20  0:40  2026-06  hours
+
+    """
+}
+
+test "the cap's line comes before the expiry's" with scenarios {
+  rows = """
+    employee,date,event,hours
+    Gus,2025-01-01,hired,40:00
+    Gus,2026-03-17,vacation,8:00
+    """
+
+  expect explanations(rows, "--as-of 2026-03-31", capped_at(28)) == """
+    Since the balances last agreed, on 2026-02-28:
+
+    From        To          Reason                Old     New  Change
+    2026-03-01  2026-03-31  lost to the cap      8:00    8:15   -0:15
+    2026-03-31  2026-03-31  expired from 2025  192:00  184:00   +8:00
+                            in all                              +7:45
+
+    == For review: 0 of 1 balance would fall ==
+
+    """
+}
+
+test "a difference that has gone isn't explained" with scenarios {
+  rows = """
+    employee,date,event,hours
+    Hal,2025-01-01,hired,40:00
+    Hal,2025-06-16,hours,20:00
+    Ida,2025-01-01,hired,40:00
+    Ida,2025-06-16,hours,20:00
+    Ida,2026-09-11,leave,
+    Ida,2026-09-21,returned,
+    """
+
+  expect explanations(rows, "--as-of 2026-09-30") == """
+    There is no difference to explain.
+
+    Since the balances last agreed, on 2026-08-31:
+
+    From        To          Reason                   Old   New  Change
+    2026-09-11  2026-09-20  earned on unpaid leave  2:40  0:00   -2:40
+                            in all                               -2:40
+
+    == For review: 1 of 2 balances would fall ==
+
+    Employee    Old    New  Fall  Parted   Mainly
+    Ida       48:00  45:20  2:40  2025-06  leave
+
+    """
+}
+
+test "a fall can come from the cap alone" with scenarios {
+  rows = """
+    employee,date,event,hours
+    Jo,2026-01-01,hired,40:00
+    Jo,2026-09-21,vacation,40:00
+    """
+
+  expect explanations(rows, "--as-of 2026-09-30", capped_at(10)) == """
+    Since the balances last agreed, on 2026-08-31:
+
+    From        To          Reason            Old    New  Change
+    2026-09-01  2026-09-30  lost to the cap  0:00  10:40  -10:40
+                            in all                        -10:40
+
+    == For review: 1 of 1 balance would fall ==
+
+    Employee    Old    New   Fall  Parted   Mainly
+    Jo        56:00  45:20  10:40  2026-09  cap
+
+    """
+}
+
+test "a fall can come from rounding alone" with scenarios {
+  rows = """
+    employee,date,event,hours
+    Kim,2026-01-01,hired,40:00
+    Kim,2026-04-30,hours,39:45
+    """
+
+  expect explanations(rows, "--as-of 2026-04-30") == """
+    Since the balances last agreed, on 2026-03-31:
+
+    From  To  Reason    Old  New  Change
+              rounding             -0:01
+              in all               -0:01
+
+    == For review: 1 of 1 balance would fall ==
+
+    Employee    Old    New  Fall  Parted   Mainly
+    Kim       64:00  63:59  0:01  2026-04  rounding
 
     """
 }

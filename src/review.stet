@@ -26,16 +26,20 @@ pub fn write(comparisons: [Comparison]) -> Text {
   if listed.is_empty() { return heading }
 
   var rows: List<List<Text>> = [["Employee", "Old", "New", "Fall", "Parted"]]
+  if listed[0].explanation is not none { rows[0].push("Mainly") }
   for each in listed {
     parting = each.parting else panic("balances that differ have parted")
-    rows.push([
+    var row: List<Text> = [
       each.employee,
       hours.show(each.totals.by_old.remaining),
       hours.show(each.totals.by_new.remaining),
       hours.show(fall(each)),
       "{parting.month}",
-    ])
+    ]
+
+    if each.explanation is some(explained) { row.push(explained.mainly().name) }
+    rows.push(row)
   }
 
-  heading + "\n" + unicode.format_table(rows, [:left, :right, :right, :right, :left])
+  heading + "\n" + unicode.format_table(rows, [:left, :right, :right, :right, :left, :left])
 }
