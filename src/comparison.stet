@@ -31,6 +31,8 @@ pub fn compare(history: History, policy: Policy, as_of: Date, explain: Bool = fa
     result.totals.by_old.remaining == result.totals.by_new.remaining
   }
 
+  claim if succeeds { is_explained_if_asked(result, explain) }
+
   // Both formulas run on this employee's whole timeline, and what's reported is what they gave.
   claim before old.timeline(given, day) { given == history and day == as_of }
   claim if succeeds {
@@ -60,6 +62,8 @@ fn compare_timeline(
   claim if succeeds and result.parting is none {
     result.totals.by_old.remaining == result.totals.by_new.remaining
   }
+
+  claim if succeeds { is_explained_if_asked(result, explain) }
 
   claim if succeeds { result.periods == periods.cut(events, policy, as_of) }
   claim if succeeds and accrual.accrue(result.periods, events, policy) returns accrued {
@@ -93,6 +97,12 @@ fn compare_timeline(
       none
     },
   }
+}
+
+spec fn is_explained_if_asked(compared: Comparison, is_asked: Bool) -> Bool {
+  explained = compared.explanation else return not is_asked
+  difference = compared.totals.by_new.remaining - compared.totals.by_old.remaining
+  is_asked and explained.accounts_for(difference, compared.periods.size)
 }
 
 // Says that the parting is in the first month whose balances differ, counting from the month of the

@@ -2,6 +2,7 @@
 // from the periods and the monthly totals, so neither formula is run again.
 import time { Date, DayNumber }
 import ./accrual { daily_parts }
+import ./diary
 import ./ledger { Totals, last_month, parts_per_minute }
 import ./old { BadAnswer }
 import ./periods { Period, Terms }
@@ -33,18 +34,60 @@ pub data Line { first: Date, last: Date, reason: Reason, by_old: Int, by_new: In
 // `agreed_on` is the last day on which the balances were compared and found equal.
 pub data Explanation { agreed_on: Date?, lines: List<Line>, rounding: Int, in_all: Int }
 
+// Earning more by the new formula raises its balance, and losing more lowers it.
+spec fn gain(line: Line) -> Int {
+  (line.by_new - line.by_old) * if line.reason is :lost_to_cap | :expired(_) { -1 } else { 1 }
+}
+
+spec fn sum_of(lines: [Line]) -> Int { lines.sum(line => gain(line)) }
+
+// Says that the lines add up to the difference, with at most a minute of rounding for each period.
+pub spec fn Explanation.accounts_for(self, difference: Int, period_count: Int) -> Bool {
+  @in_all == difference
+    and sum_of(@lines) + @rounding == difference
+    and -period_count <= @rounding <= period_count
+}
+
 // Returns what the line adds to the new balance, as against the old one.
 pub fn Line.change(self) -> Int {
+  claim result == gain(self)
+
   if @reason is :lost_to_cap | :expired(_) { @by_old - @by_new } else { @by_new - @by_old }
 }
 
 pub fn Explanation.mainly(self) -> Category {
+  claim every other: Category { @sum_under(result) <= @sum_under(other) }
+  claim every other: Category {
+    if Int(other) < Int(result) { @sum_under(result) < @sum_under(other) }
+  }
+
+  // A fall is never put down to something that cost nothing.
+  claim if sum_of(@lines) + @rounding < 0 { @sum_under(result) < 0 }
+
+  proof categories_cover(@lines)
+
   Category.all.min_by(category => @sum_under(category)) else panic("there are categories")
 }
 
 fn Explanation.sum_under(self, category: Category) -> Int {
+  claim result == if category is :rounding { @rounding } else { share_of(category, @lines) }
+
   if category is :rounding { return @rounding }
   @lines.sum(line => if category_of(line.reason) == category { line.change() } else { 0 })
+}
+
+spec fn share_of(category: Category, lines: [Line]) -> Int {
+  lines.sum(line => if category_of(line.reason) == category { gain(line) } else { 0 })
+}
+
+// Each line counts under exactly one category.
+proof fn categories_cover(lines: [Line]) {
+  claim sum_of(lines)
+    == share_of(:leave, lines)
+      + share_of(:hours, lines)
+      + share_of(:seniority, lines)
+      + share_of(:cap, lines)
+      + share_of(:expiry, lines)
 }
 
 // `by_old` and `by_new` are the running totals for each month of the periods.
@@ -54,6 +97,22 @@ pub fn explain(
   by_old: [Totals],
   by_new: [Totals],
 ) -> Explanation {
+  claim if succeeds {
+    result.accounts_for(
+      by_new[by_new.size - 1].remaining - by_old[by_old.size - 1].remaining,
+      periods.size,
+    )
+  }
+
+  claim if succeeds {
+    every line in result.lines { gain(line) != 0 }
+  }
+
+  claim if succeeds {
+    (result.agreed_on is none)
+      == every at, totals in by_old { totals.remaining != by_new[at].remaining }
+  }
+
   agreed = months_to_last_agreement(by_old, by_new)
   var lines = List<Line>()
   for at in agreed..by_old.size {
@@ -79,6 +138,10 @@ pub fn explain(
 // Counts the months up to and including the last that closed on equal balances.
 fn months_to_last_agreement(by_old: [Totals], by_new: [Totals]) -> Size {
   require by_old.size == by_new.size
+
+  claim result <= by_old.size
+  claim result == 0 or by_old[result - 1].remaining == by_new[result - 1].remaining
+  claim every at in result..by_old.size { by_old[at].remaining != by_new[at].remaining }
 
   for at in reverse 0..by_old.size {
     if by_old[at].remaining == by_new[at].remaining { return at + 1 }
@@ -126,6 +189,13 @@ fn parts_within(periods: [Period], first: DayNumber, last: DayNumber) -> List<Pe
 
 // Says why these terms may earn differently from those that the month opened on.
 fn reason_for(terms: Terms, opening: Terms) -> Reason? {
+  // No difference in earnings goes without a reason.
+  claim if result is none {
+    every day: Date {
+      diary.exact_parts(terms, day) == diary.exact_parts(opening, day)
+    }
+  }
+
   if terms.is_on_leave { return :on_leave }
   if opening.is_on_leave { return :after_leave }
 
@@ -137,7 +207,14 @@ fn reason_for(terms: Terms, opening: Terms) -> Reason? {
   }
 }
 
-fn nearest_minute(parts: Int) -> Int { (parts + parts_per_minute / 2) / parts_per_minute }
+fn nearest_minute(parts: Int) -> Int {
+  require parts >= 0
+
+  // It's off by at most half a minute, and a half goes up.
+  claim -parts_per_minute < 2 * (result * parts_per_minute - parts) <= parts_per_minute
+
+  (parts + parts_per_minute / 2) / parts_per_minute
+}
 
 // `by_old` and `by_new` are this month's own figures.
 fn loss_lines(
@@ -147,6 +224,11 @@ fn loss_lines(
   by_old: Totals,
   by_new: Totals,
 ) -> List<Line> {
+  // None of what was lost is left to the rounding line.
+  claim if succeeds {
+    sum_of(result) == by_old.lost_to_cap + by_old.expired - by_new.lost_to_cap - by_new.expired
+  }
+
   var lines = List<Line>()
   if by_old.lost_to_cap != by_new.lost_to_cap {
     lines.push(Line {

@@ -68,7 +68,9 @@ fn compare_all(
   }
 
   // Each is compared under the given policy, up to the given day.
-  claim before comparison.compare(_, given, day, _) { given == rules and day == as_of }
+  claim before comparison.compare(_, given, day, is_asked) {
+    given == rules and day == as_of and is_asked == explain
+  }
 
   var comparisons = List<Comparison>()
   for each in histories {
