@@ -26,6 +26,28 @@ killed. 10,000 employees with 2.4 million rows take about 50 seconds, mostly in 
 between a cause and its parting costs a replay, so carryover that lasts for years makes a run several
 times slower.
 
+## Explaining today's difference
+
+With `--explain`, which also works with `--employee`, each statement ends with all that has made the
+balances differ since a month last closed with them equal. That adds little to a run's time.
+
+    Since the balances last agreed, on 2026-04-30:
+
+    From        To          Reason                    Old   New  Change
+    2026-05-11  2026-05-31  earned on unpaid leave  10:50  0:00  -10:50
+                            rounding                              -0:01
+                            in all                               -10:51
+
+| Reason | Old and New are |
+|-|-|
+| `earned` on or after unpaid leave, or with new hours, seniority or both | what those days earn on the terms of the month's first day, and on their own, to the nearest minute |
+| `lost to the cap` | what each formula lost in that month |
+| `expired from` a year | what expired by each formula that night |
+
+Change is what a line adds to the new balance, as against the old, and `rounding` is what the lines
+leave over. The review list gains the column `Mainly`, which names what cost the most in all: `leave`,
+`hours`, `seniority`, `cap`, `expiry` or `rounding`.
+
 ## Input
 
 The history is a CSV file with the columns `employee`, `date`, `event` and `hours`. Its rows may be
@@ -100,6 +122,13 @@ totals and the carryover are proved to be what those days add up to.
 - Every history that's selected is compared. Those picked for review are exactly those whose new
   balance is lower than their old one.
 
+**The explanation**
+- All of the above holds with `--explain` and without it.
+- Its lines, with the rounding, add up to the new balance less the old, and none has a Change of zero.
+  Rounding is whatever is left over, so its limit matters, and that's checked on every call.
+- `Mainly` has the lowest sum, is the first of any that tie, and never puts a fall down to something
+  that cost nothing. Which lines count under which name is only tested.
+
 ## What's tested or checked
 
 These are only tested, on examples and on generated careers:
@@ -112,6 +141,8 @@ These are only tested, on examples and on generated careers:
   that's tested only on histories that are built around a known cause. A statement for the day before
   it mustn't show that difference yet. A minute of earnings has to be traced to the change that left
   a part of a minute behind.
+- **An explanation's months, and each line's dates, reason and figures.** They're compared with a
+  model that goes day by day. An explained run is also compared with a plain one.
 - **Reading the history and printing.** The command's printed totals and review list are compared
   with the models.
 
@@ -119,4 +150,8 @@ Reading the policy, choosing who gets a statement, the rest of the wording and t
 tested on examples alone.
 
 Every run checks that the old module's anniversaries are in order and within the employment, and that
-it gives totals that add up for each month.
+it gives totals that add up for each month. An explained run also checks that rounding is at most a
+minute for each of the employee's periods, and that the formulas differ in what expired only on a day
+of expiry. Otherwise it exits with 1. That real histories always pass those checks is only tested.
+
+slow/larger.sh tries a larger staff and explains the longest career, which the gate leaves out.
