@@ -2,7 +2,10 @@
 
 ## Open questions for the owner
 
-None.
+- Which lines should stay when one has several opposites, as with `-2:00`, `-2:00` and `+2:00`, all
+  under `hours`? Leaving out "each line that another line cancels" would drop all three, and break
+  rule 8. So for now lines cancel in pairs: going down the table, each cancels the nearest opposite
+  above it that's still there. Here the first `-2:00` stays.
 
 ## Rules that must always hold
 
@@ -16,6 +19,8 @@ None.
 8. The lines of my explanation add up, to the minute, to the difference between my two balances.
 9. Rounding never hides a real difference: that line is at most one minute for each of my periods.
 10. Asking for an explanation changes none of my figures, nor whether I'm listed for review.
+11. My explanation never shows two lines that cancel each other.
+12. A line that nothing cancels is always shown, with its own dates and figures.
 
 ## Other rules that a user would notice
 
@@ -56,6 +61,9 @@ None.
 - A line of earnings sets the period's terms against those of the month's first day, and rounds what
   each earns to the nearest minute, halves up. Leave, in the period or else on that first day, is
   named ahead of hours and seniority. A new tier with the same days a year isn't new seniority.
+- Two dated lines cancel if they count under the same name for `Mainly` and their Changes are exact
+  opposites. Both are left out, and the rest keep their order. If none stays, the table still has its
+  header, `rounding` and `in all`.
 - The `rounding` line is what the other lines leave over. It can be below zero without breaking rule
   6, since the lines are rounded, while the balances carry their part of a minute forward.
 - If the old module's figures can't be explained within rule 9, or have days expire in the wrong
