@@ -132,7 +132,26 @@ pub fn explain(
   if rounding.abs() > periods.size { fail BadAnswer.unexplained }
 
   agreed_on = if agreed > 0 { days_of_month(periods, agreed - 1).1 } else { none }
-  Explanation { agreed_on, lines, rounding, in_all }
+  Explanation { agreed_on, lines: without_canceling_pairs(lines), rounding, in_all }
+}
+
+// Each line cancels the nearest opposite above it that's still there. It cancels only that one, or
+// the lines that stay wouldn't add up.
+fn without_canceling_pairs(lines: [Line]) -> List<Line> {
+  var shown = List<Line?>()
+  var unpaired = Map<(Category, Int), List<Size>>()  // Their positions, by category and change.
+  for at, line in lines {
+    category = category_of(line.reason)
+    if unpaired.get_or_insert((category, -line.change()), []).pop() is some(opposite) {
+      shown[opposite] = none
+      shown.push(none)
+    } else {
+      unpaired.get_or_insert((category, line.change()), []).push(at)
+      shown.push(line)
+    }
+  }
+
+  shown.filter_map(line => line)
 }
 
 // Counts the months up to and including the last that closed on equal balances.

@@ -125,6 +125,65 @@ test "a tie goes to the first of leave, hours, seniority, cap, expiry and roundi
     == ["leave", "hours", "seniority", "cap", "expiry", "rounding"][at]
 }
 
+test "a return cancels only its own leave, so an equal one still explains the fall" {
+  rows = [
+    hire,
+    "2023-04-11,leave,",
+    "2023-05-01,returned,",
+    "2023-06-11,leave,",
+    "2023-09-11,returned,",
+  ]
+
+  expect explained(rows, "2023-09-30") == Explanation {
+    agreed_on: date("2023-03-31"),
+    lines: [line("2023-04-11", "2023-04-30", :on_leave, 640, 0)],
+    rounding: 0,
+    in_all: -640,
+  }
+}
+
+// Returns the positions of the lines that stay, of a table with these changes under one name.
+fn staying(changes: [Int]) -> List<Int> {
+  lines = List.filled_by(
+    changes.size,
+    at => line("2024-03-01", "2024-03-31", :lost_to_cap, 9 + at + changes[at], 9 + at),
+  )
+  without_canceling_pairs(lines).filter_map(each => lines.find(each))
+}
+
+test staying {
+  []                => []
+  [2, 2]            => [0, 1]
+  [2, 2, -2, -2]    => []
+  [-2, 2, -2]       => [2]
+  [-2, -2, 2]       => [0]
+  [2, -2, -2]       => [2]
+  [2, 3, -2, 1, -3] => [3]
+}
+
+// Careers seldom have several opposites for a line, and these tables are full of them.
+test "the lines that stay are those of the model, in a crowded table" (seed: u64) {
+  reasons: List<Reason> = [
+    :on_leave,
+    :after_leave,
+    :new_hours,
+    :new_seniority,
+    :new_hours_and_seniority,
+    :lost_to_cap,
+    :expired(2022),
+    :expired(2023),
+  ]
+  var rng = random.new(seed), lines = List<Line>()
+  for at in 0..rng.below(60) {
+    day = careers.later(date("2024-01-01"), at)
+    reason = reasons[rng.below(reasons.size)]
+    lines.push(Line { first: day, last: day, reason, by_old: rng.below(4), by_new: rng.below(4) })
+  }
+
+  lines.retain(each => each.by_old != each.by_new)
+  expect without_canceling_pairs(lines) == models.uncanceled(lines)
+}
+
 test "every explanation agrees with a model that goes day by day" (drawn: Career, seed: u64) {
   set_time_limit(120s)
   career = each(drawn, careers.busy(seed), careers.near_the_cap(seed))

@@ -216,12 +216,10 @@ test "a fall is explained even if the balances first parted by a rise" with scen
 
     Since the balances last agreed, on 2025-02-28:
 
-    From        To          Reason                       Old    New  Change
-    2025-03-31  2025-03-31  expired from 2024          29:16   6:46  +22:30
-    2026-03-18  2026-03-31  earned with new seniority   6:46   8:28   +1:42
-    2026-03-31  2026-03-31  expired from 2025           7:30  30:00  -22:30
-    2026-04-15  2026-04-30  earned with new hours      10:00   8:00   -2:00
-                            in all                                    -0:18
+    From        To          Reason                       Old   New  Change
+    2026-03-18  2026-03-31  earned with new seniority   6:46  8:28   +1:42
+    2026-04-15  2026-04-30  earned with new hours      10:00  8:00   -2:00
+                            in all                                   -0:18
 
     There is no difference to explain.
 
@@ -347,6 +345,166 @@ test "a fall can come from rounding alone" with scenarios {
 
     Employee    Old    New  Fall  Parted   Mainly
     Kim       64:00  63:59  0:01  2026-04  rounding
+
+    """
+}
+
+test "a leave and a return that cancel are left out" with scenarios {
+  rows = """
+    employee,date,event,hours
+    Lea,2026-01-01,hired,40
+    Lea,2026-02-15,hours,30
+    Lea,2026-04-11,leave,
+    Lea,2026-06-11,returned,
+    """
+
+  expect explanations(rows, "--as-of 2026-07-31") == """
+    Since the balances last agreed, on 2026-01-31:
+
+    From        To          Reason                  Old   New  Change
+    2026-02-15  2026-02-28  earned with new hours  8:00  6:00   -2:00
+                            in all                              -2:00
+
+    == For review: 1 of 1 balance would fall ==
+
+    Employee    Old    New  Fall  Parted   Mainly
+    Lea       68:00  66:00  2:00  2026-02  hours
+
+    """
+}
+
+test "lines under different names don't cancel" with scenarios {
+  rows = """
+    employee,date,event,hours
+    Max,2024-04-16,hired,30
+    Max,2024-10-07,vacation,90
+    Max,2025-08-04,vacation,150
+    Max,2026-02-22,hours,40
+    Max,2026-06-16,hours,32
+    """
+
+  expect explanations(rows, "--as-of 2026-06-30") == """
+    Since the balances last agreed, on 2026-01-31:
+
+    From        To          Reason                       Old    New  Change
+    2026-02-22  2026-02-28  earned with new hours       3:00   4:00   +1:00
+    2026-04-16  2026-04-30  earned with new seniority   8:00  10:00   +2:00
+    2026-06-16  2026-06-30  earned with new hours      10:00   8:00   -2:00
+                            in all                                    +1:00
+
+    == For review: 0 of 1 balance would fall ==
+
+    """
+}
+
+test "lines that are a minute off don't cancel, nor do two smaller lines and a larger one"
+    with scenarios {
+  rows = """
+    employee,date,event,hours
+    Ned,2026-01-01,hired,40
+    Ned,2026-04-16,hours,30
+    Ned,2026-06-16,hours,39:55
+    Ola,2026-01-01,hired,40
+    Ola,2026-02-22,leave,
+    Ola,2026-03-01,returned,
+    Ola,2026-04-16,hours,20
+    Ola,2026-06-16,hours,30
+    Ola,2026-09-16,hours,40
+    """
+
+  expect explanations(rows, "--as-of 2026-09-30") == """
+    Since the balances last agreed, on 2026-03-31:
+
+    From        To          Reason                  Old   New  Change
+    2026-04-16  2026-04-30  earned with new hours  8:00  6:00   -2:00
+    2026-06-16  2026-06-30  earned with new hours  6:00  7:59   +1:59
+                            in all                              -0:01
+
+    Since the balances last agreed, on 2026-01-31:
+
+    From        To          Reason                   Old   New  Change
+    2026-02-22  2026-02-28  earned on unpaid leave  4:00  0:00   -4:00
+    2026-04-16  2026-04-30  earned with new hours   8:00  4:00   -4:00
+    2026-06-16  2026-06-30  earned with new hours   4:00  6:00   +2:00
+    2026-09-16  2026-09-30  earned with new hours   6:00  8:00   +2:00
+                            in all                               -4:00
+
+    == For review: 2 of 2 balances would fall ==
+
+    Employee     Old     New  Fall  Parted   Mainly
+    Ola       116:00  112:00  4:00  2026-02  leave
+    Ned       135:54  135:53  0:01  2026-04  hours
+
+    """
+}
+
+test "lines cancel however far apart they are, and whichever comes first" with scenarios {
+  rows = """
+    employee,date,event,hours
+    Pia,2025-01-01,hired,20
+    Pia,2025-04-16,hours,30
+    Pia,2025-06-21,leave,
+    Pia,2025-09-21,returned,
+    Pia,2025-11-03,vacation,100
+    Pia,2026-02-22,leave,
+    Pia,2026-03-01,returned,
+    Pia,2026-04-21,hours,15
+    """
+
+  expect explanations(rows, "--as-of 2026-05-15 --employee Pia") == """
+    Since the balances last agreed, on 2025-03-31:
+
+    From        To          Reason                   Old   New  Change
+    2026-02-22  2026-02-28  earned on unpaid leave  3:00  0:00   -3:00
+                            in all                               -3:00
+
+    """
+}
+
+test "a line isn't canceled by one from before the balances last agreed" with scenarios {
+  rows = """
+    employee,date,event,hours
+    Rae,2026-01-01,hired,40
+    Rae,2026-04-16,hours,30
+    Rae,2026-06-16,hours,40
+    Rae,2026-09-16,hours,30
+    """
+
+  expect explanations(rows, "--as-of 2026-09-30") == """
+    Since the balances last agreed, on 2026-08-31:
+
+    From        To          Reason                  Old   New  Change
+    2026-09-16  2026-09-30  earned with new hours  8:00  6:00   -2:00
+                            in all                              -2:00
+
+    == For review: 1 of 1 balance would fall ==
+
+    Employee     Old     New  Fall  Parted   Mainly
+    Rae       136:00  134:00  2:00  2026-04  hours
+
+    """
+}
+
+test "a table keeps its header, rounding and total if every dated line cancels" with scenarios {
+  rows = """
+    employee,date,event,hours
+    Sam,2026-01-01,hired,40:00
+    Sam,2026-04-30,hours,39:45
+    Sam,2026-06-11,leave,
+    Sam,2026-09-11,returned,
+    """
+
+  expect explanations(rows, "--as-of 2026-09-30") == """
+    Since the balances last agreed, on 2026-03-31:
+
+    From  To  Reason    Old  New  Change
+              rounding             -0:01
+              in all               -0:01
+
+    == For review: 1 of 1 balance would fall ==
+
+    Employee    Old    New  Fall  Parted   Mainly
+    Sam       95:48  95:47  0:01  2026-04  rounding
 
     """
 }

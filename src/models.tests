@@ -192,7 +192,32 @@ pub fn explained(career: Career) -> Explanation {
   }
 
   lines.retain(line => line.by_old != line.by_new)
-  Explanation { agreed_on, lines, rounding: in_all - listed, in_all }
+  Explanation { agreed_on, lines: uncanceled(lines), rounding: in_all - listed, in_all }
+}
+
+// Writes the table out line by line, and searches back through it for a line to strike out.
+pub fn uncanceled(lines: [Line]) -> List<Line> {
+  var written = List<Line>()
+  for line in lines {
+    (name, change) = name_and_change(line)
+    if written.find_last_where(above => name_and_change(above) == (name, -change)) is some(at) {
+      _ = written.remove(at)
+    } else {
+      written.push(line)
+    }
+  }
+
+  written
+}
+
+fn name_and_change(line: Line) -> (Text, Int) {
+  match line.reason {
+    :on_leave | :after_leave => ("leave", line.by_new - line.by_old)
+    :new_hours | :new_hours_and_seniority => ("hours", line.by_new - line.by_old)
+    :new_seniority => ("seniority", line.by_new - line.by_old)
+    :lost_to_cap => ("cap", line.by_old - line.by_new)
+    :expired(_) => ("expiry", line.by_old - line.by_new)
+  }
 }
 
 fn terms_on(day: Date, events: [Event], service: [Date], policy: Policy) -> Terms {
