@@ -2,7 +2,7 @@
 """Runs the built program, $PROGRAM, on a large staff and on the longest possible career.
 
 It checks the printed text: every column adds up, and the review list has exactly those who fall.
-It runs again with --explain, whose lines have to add up and to leave the rest as it was.
+It runs again with --explain, whose lines have to add up, not cancel, and leave the rest as it was.
 An argument sets the size of the staff. The longest career is explained only by slow/larger.sh.
 """
 
@@ -64,8 +64,13 @@ def check_explanation(plain, explained, difference):
 
     *lines, in_all = added[3:]
     sums = dict.fromkeys(CATEGORIES, 0)
+    shown = set()
     for line in lines:
-        sums[next(name for name, word in CATEGORIES.items() if word in line)] += minutes(line.split()[-1])
+        category = next(name for name, word in CATEGORIES.items() if word in line)
+        change = minutes(line.split()[-1])
+        assert (category, -change) not in shown, explained
+        shown.add((category, change))
+        sums[category] += change
     assert sum(sums.values()) == minutes(in_all.split()[-1]) == difference, explained
     assert abs(sums["rounding"]) <= len(re.findall(r"^\d{4}-", plain, re.M)), explained
     return min(sums, key=sums.get)
