@@ -108,6 +108,11 @@ pub fn explain(
     every line in result.lines { gain(line) != 0 }
   }
 
+  claim if succeeds { none_cancel(result.lines) }
+  claim if succeeds {
+    any without_canceling_pairs(_) returned shown { shown == result.lines }
+  }
+
   claim if succeeds {
     (result.agreed_on is none)
       == every at, totals in by_old { totals.remaining != by_new[at].remaining }
@@ -135,12 +140,53 @@ pub fn explain(
   Explanation { agreed_on, lines: without_canceling_pairs(lines), rounding, in_all }
 }
 
+spec fn cancel(one: Line, other: Line) -> Bool {
+  category_of(one.reason) == category_of(other.reason) and gain(one) == -gain(other)
+}
+
+spec fn has_opposite(line: Line, lines: [Line]) -> Bool {
+  any other in lines { cancel(line, other) }
+}
+
+spec fn none_cancel(lines: [Line]) -> Bool {
+  every one in lines {
+    every other in lines { not cancel(one, other) }
+  }
+}
+
 // Each line cancels the nearest opposite above it that's still there. It cancels only that one, or
 // the lines that stay wouldn't add up.
 fn without_canceling_pairs(lines: [Line]) -> List<Line> {
+  proved require every line in lines { gain(line) != 0 }
+
+  claim none_cancel(result)
+  claim every line in lines { result.has(line) or has_opposite(line, lines) }
+  claim every line in result { lines.has(line) }
+
+  // What's left out cost nothing in the end, under any name, so `mainly` is as it was.
+  claim every category: Category { share_of(category, result) == share_of(category, lines) }
+  claim sum_of(result) == sum_of(lines) by {
+    categories_cover(result)
+    categories_cover(lines)
+  }
+
   var shown = List<Line?>()
   var unpaired = Map<(Category, Int), List<Size>>()  // Their positions, by category and change.
   for at, line in lines {
+    invariant shown.size == at
+    invariant every i, slot in shown {
+      slot == lines[i] or (slot is none and has_opposite(lines[i], lines))
+    }
+
+    invariant is_index_of(unpaired, shown)
+    invariant every a in shown {
+      every b in shown {
+        not (a is some(one) and b is some(other) and cancel(one, other))
+      }
+    }
+
+    invariant every name: Category { shown_share(name, shown) == share_of(name, lines[..at]) }
+
     category = category_of(line.reason)
     if unpaired.get_or_insert((category, -line.change()), []).pop() is some(opposite) {
       shown[opposite] = none
@@ -151,7 +197,53 @@ fn without_canceling_pairs(lines: [Line]) -> List<Line> {
     }
   }
 
-  shown.filter_map(line => line)
+  prove every name: Category {
+    share_of(name, shown.filter_map(slot => slot)) == shown_share(name, shown)
+  } by {
+    gaps_add_nothing(name, shown)
+  }
+
+  shown.filter_map(slot => slot)
+}
+
+// Says that `unpaired` has the position of each line that's shown, once, and no other.
+spec fn is_index_of(unpaired: Map<(Category, Int), List<Size>>, shown: [Line?]) -> Bool {
+  has_each = every at, slot in shown {
+    if slot is some(line) {
+      unpaired.get((category_of(line.reason), gain(line))) is some(positions) and positions.has(at)
+    }
+  }
+
+  has_no_other = every key, positions in unpaired {
+    every at in positions {
+      at < shown.size
+        and shown[at] is some(line)
+        and category_of(line.reason) == key.0
+        and gain(line) == key.1
+    }
+  }
+
+  is_in_order = every _, positions in unpaired {
+    every j in 0..positions.size {
+      every i in 0..j { positions[i] < positions[j] }
+    }
+  }
+
+  has_each and has_no_other and is_in_order
+}
+
+spec fn shown_share(category: Category, shown: [Line?]) -> Int {
+  shown.sum(slot => if slot is some(line) and category_of(line.reason) == category {
+    gain(line)
+  } else {
+    0
+  })
+}
+
+proof fn gaps_add_nothing(category: Category, shown: [Line?]) {
+  claim share_of(category, shown.filter_map(slot => slot)) == shown_share(category, shown)
+
+  if shown.size > 0 { gaps_add_nothing(category, shown[..shown.size - 1]) }
 }
 
 // Counts the months up to and including the last that closed on equal balances.
