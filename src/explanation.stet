@@ -165,10 +165,7 @@ fn without_canceling_pairs(lines: [Line]) -> List<Line> {
 
   // What's left out cost nothing in the end, under any name, so `mainly` is as it was.
   claim every category: Category { share_of(category, result) == share_of(category, lines) }
-  claim sum_of(result) == sum_of(lines) by {
-    categories_cover(result)
-    categories_cover(lines)
-  }
+  claim sum_of(result) == sum_of(lines) by { categories_cover(result) }
 
   var shown = List<Line?>()
   var unpaired = Map<(Category, Int), List<Size>>()  // Their positions, by category and change.
