@@ -48,6 +48,10 @@ Change is what a line adds to the new balance, as against the old, and `rounding
 leave over. The review list gains the column `Mainly`, which names what cost the most in all: `leave`,
 `hours`, `seniority`, `cap`, `expiry` or `rounding`.
 
+Two lines that count under the same name, and whose Changes are exact opposites, cancel, and both are
+left out, as when the same time just expired a year later. Each line cancels only the nearest opposite
+above it that's still there, so of `-2:00`, `-2:00` and `+2:00`, the first stays.
+
 ## Input
 
 The history is a CSV file with the columns `employee`, `date`, `event` and `hours`. Its rows may be
@@ -126,6 +130,9 @@ totals and the carryover are proved to be what those days add up to.
 - All of the above holds with `--explain` and without it.
 - Its lines, with the rounding, add up to the new balance less the old, and none has a Change of zero.
   Rounding is whatever is left over, so its limit matters, and that's checked on every call.
+- No two of its lines cancel. Of the lines that were found, each that nothing cancels is kept as it
+  was, and the sum under each name stays the same. Finding the lines, their order, and which of
+  several equal ones stays are only tested.
 - `Mainly` has the lowest sum, is the first of any that tie, and never puts a fall down to something
   that cost nothing. Which lines count under which name is only tested.
 
