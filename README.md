@@ -101,7 +101,8 @@ out a crash.
   up to `--as-of` once. Its anniversaries are exactly those that the old module gave.
 - Their periods cover each day from the hire to `--as-of` exactly once, with that day's hours, tier
   and unpaid leave. A period ends only where one of those changes, or on `--as-of`.
-- Cutting any period in two without changing its terms gives the same totals and carryover.
+- Cutting any period in two without changing its terms gives the same totals and carryover by the new
+  formula. The old one doesn't use periods.
 
 **The new formula, on every day of a career.** src/diary.stet states these rules, and the monthly
 totals and the carryover are proved to be what those days add up to.
@@ -116,25 +117,26 @@ totals and the carryover are proved to be what those days add up to.
 
 **The comparison**
 - Both formulas are run on the same timeline and policy, and the totals are their last month's.
-- A parting is given exactly if the balances differ in some month. It has the first such month, and
-  that month's own figures.
-- The cause is one of the employee's events, from that month or earlier. That it's the earliest
-  event to blame is only tested.
-- If the balances part by one minute of earnings, the cause is never the hire, a vacation or an event
-  on the 1st. Otherwise, there's a day in that month, no earlier than the cause, that would close on
-  two balances if their timeline, anniversaries included, were cut short anywhere between the two.
+- The balances are said to part exactly if they differ at the end of some month, or on `--as-of`. The
+  first such month is named, with its own figures.
+- The cause is one of the employee's events, from that month or earlier. If the balances part by one
+  minute of earnings, it's never the hire, a vacation or an event on the 1st. That it made the
+  balances differ, and was the first event to do so, is only tested.
 - Every history that's selected is compared. Those picked for review are exactly those whose new
   balance is lower than their old one.
 
 **The explanation**
 - All of the above holds with `--explain` and without it.
-- Its lines, with the rounding, add up to the new balance less the old, and none has a Change of zero.
-  Rounding is whatever is left over, so its limit matters, and that's checked on every call.
-- No two of its lines cancel. Of the lines that were found, each that nothing cancels is kept as it
-  was, and the sum under each name stays the same. Finding the lines, their order, and which of
-  several equal ones stays are only tested.
-- `Mainly` has the lowest sum, is the first of any that tie, and never puts a fall down to something
-  that cost nothing. Which lines count under which name is only tested.
+- Its lines and `rounding` add up to the new balance less the old, and no line has a Change of zero.
+  `rounding` is whatever the lines leave over. That it's at most a minute for each period is checked
+  on every explained run.
+- No two of its lines cancel. A line that nothing cancels is kept as it was, and leaving out the
+  others doesn't change the sum under any name, such as `leave` or `hours`.
+- `Mainly` is the name with the lowest sum, or the first of any that tie. It never puts a fall down to
+  something that cost nothing.
+
+Those three rules take the lines as they were found. Finding them, which name each counts under,
+their order, and which of several equal ones stays are only tested.
 
 ## What's tested or checked
 
