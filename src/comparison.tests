@@ -375,6 +375,13 @@ test "a minute that comes from rounding is traced to the change that left a part
     == on("2024-07-10", :leave)
 }
 
+test "a part of a minute that a leave left isn't traced to new hours on its first day" {
+  rows = [
+    "2024-07-10,hours,40", "2024-07-10,leave,", "2024-07-12,returned,", "2024-07-12,hours,37:30",
+  ]
+  expect cause_with_half_minutes(rows[..] + ["2024-10-01,vacation,75"]) == on("2024-07-10", :leave)
+}
+
 test "a leave that costs less than a minute is named, and not its end" {
   expect parting(["2023-01-01,hired,0:07", "2023-02-10,leave,", "2023-02-11,returned,"])?.1
     == on("2023-02-10", :leave)

@@ -508,3 +508,68 @@ test "a table keeps its header, rounding and total if every dated line cancels" 
 
     """
 }
+
+fn report(rows: Str, options: Str, rules: Str = policy_json) -> CommandResult {
+  var ran = CommandResult {}
+  with_tool(() => {
+    scenarios.write_file("staff.csv", rows)
+    scenarios.write_file("policy.json", rules)
+    ran = run_command("staff.csv --policy policy.json {options}")
+  })
+
+  ran
+}
+
+// Returns the rest of each printed line that begins with the label, with single spaces.
+fn printed(ran: CommandResult, label: Str) -> List<Text> {
+  expect ran.exit_code == 0 and ran.stderr == ""
+  ran.stdout.lines()
+    .filter_map(line => line.strip_prefix(label).map(rest => { rest.words().list().join(" ") }))
+}
+
+test "a leave is named, and not new hours or an anniversary on its first day" with scenarios {
+  rows = """
+    employee,date,event,hours
+    Al,2024-06-16,hired,40
+    Al,2024-12-02,vacation,104
+    Al,2025-12-01,vacation,192
+    Al,2026-06-16,leave,
+    Bea,2026-01-01,hired,40
+    Bea,2026-06-16,hours,48
+    Bea,2026-06-16,leave,
+    """
+
+  ran = report(rows, "--as-of 2026-06-30 --explain")
+  expect printed(ran, "The cause:")
+    == ["on 2026-06-16, unpaid leave began.", "on 2026-06-16, unpaid leave began."]
+  expect ran.stdout.ends_with("""
+    Al        96:00  88:00  8:00  2026-06  leave
+    Bea       96:00  88:00  8:00  2026-06  leave
+
+    """)
+}
+
+test "a cut in hours on a leave's first day is named only if its cap parts the balances"
+    with scenarios {
+  rows = """
+    employee,date,event,hours
+    Cal,2026-01-01,hired,40
+    Cal,2026-06-11,hours,20
+    Cal,2026-06-11,leave,
+    Cal,2026-06-21,returned,
+    Eva,2025-01-16,hired,40
+    Eva,2026-04-06,hours,32
+    Eva,2026-04-06,leave,
+    Flo,2025-01-01,hired,40
+    Flo,2026-06-16,hours,20
+    Flo,2026-06-16,leave,
+    """
+
+  ran = report(rows, "--as-of 2026-07-31", policy_json.replace(`months": 3`, `months": 12`))
+  expect printed(ran, "The balances first part in") == ["June 2026.", "April 2026.", "July 2026."]
+  expect printed(ran, "The cause:") == [
+    "on 2026-06-11, unpaid leave began.",
+    "on 2026-04-06, unpaid leave began.",
+    "on 2026-06-16, the working week changed to 20:00.",
+  ]
+}
