@@ -149,4 +149,30 @@ pub fn near_the_cap(seed: u64) -> Career {
   }
 }
 
+// This one's leaves begin on the day of new hours, or of its first anniversary.
+pub fn leaving_on_a_change(seed: u64) -> Career {
+  var rng = random.new(seed), steps = List<(Gap, Action)>()
+  var gap = pick(edit rng, [Gap.season, :year, :year])
+  for _ in 0..1 + rng.below(3) {
+    if gap is not :year or rng.below(2) == 0 {
+      steps.push((gap, :hours(pick(edit rng, Week.all))))
+      gap = :same_day
+    }
+
+    steps.push((gap, :leave_or_return))
+    steps.push((pick(edit rng, [Gap.day, :week, :month, :next_first]), :leave_or_return))
+    if rng.below(3) == 0 { steps.push((:day, :vacation(pick(edit rng, [4, 40])))) }
+    gap = pick(edit rng, [Gap.day, :week, :next_first])
+  }
+
+  Career {
+    hired_after: u8(rng.below(256)),
+    week: pick(edit rng, [Week.full, :odd, :half, :tiny]),
+    steps,
+    last_gap: pick(edit rng, [Gap.same_day, :month_end, :season]),
+    carryover_months: pick(edit rng, [3, 30]),
+    cap_days: pick(edit rng, [0, 25]),
+  }
+}
+
 fn pick<T: Copy>(edit rng: random.Rng, choices: [T]) -> T { choices[rng.below(choices.size)] }

@@ -65,6 +65,10 @@ fn compare_timeline(
 
   claim if succeeds { is_explained_if_asked(result, explain) }
 
+  claim if succeeds and result.parting is some(parting) {
+    not blames_a_change_for_leave(parting, events)
+  }
+
   claim if succeeds { result.periods == periods.cut(events, policy, as_of) }
   claim if succeeds and accrual.accrue(result.periods, events, policy) returns accrued {
     accrued.months.last() == result.totals.by_new
@@ -124,6 +128,17 @@ spec fn is_first_parting(
     and are_figures_of(parting.figures.by_new, by_new, agreed)
     and events.has(parting.cause)
     and parting.cause.date <= parting.month.last_day()
+}
+
+// Says that the cause is new hours or an anniversary on the first day of a leave that may have cost
+// something. It cost nothing if it began on a 1st, which both formulas treat alike, or if its first
+// month closed on equal balances and no minute of rounding came after.
+spec fn blames_a_change_for_leave(parting: Parting, events: [Event]) -> Bool {
+  Event { date, change } = parting.cause
+  change is :hours(_) | :anniversary(_)
+    and (any event in events { event.date == date and event.change is :leave })
+    and date.day != 1
+    and (date.year_month() == parting.month or parting.figures.differ_by_rounding())
 }
 
 // Says that the figures are what one month added to the running totals, and its closing balance.

@@ -242,6 +242,24 @@ test "a statement from the day before the cause doesn't show that difference yet
   expect not differing_figures(found.figures).any(name => already.has(name))
 }
 
+// Nobody earns anything on terms that begin with a leave, so all that they can do is set a cap.
+test "a change on a leave's first day is named only if its cap would take something" (seed: u64) {
+  career = careers.leaving_on_a_change(seed)
+  found = compare(career.history(), career.policy(), career.as_of()).parting else return
+  leave = Event { date: found.cause.date, change: :leave }
+  day = last_day_of(found.month, career)
+  events = old.timeline(career.history(), day)
+  if found.cause == leave or not events.has(leave) { return }
+
+  with_it = events.filter(event => event.date <= leave.date)
+  without_it = with_it.filter(event => event != found.cause)
+  expect lost_by_old(with_it, career.policy(), day) > lost_by_old(without_it, career.policy(), day)
+}
+
+fn lost_by_old(events: [Event], policy: Policy, day: Date) -> Int {
+  old.monthly_totals(events, policy, day).reversed()[0].lost_to_cap
+}
+
 fn differing_figures(month: Both) -> List<Text> {
   var names = List<Text>()
   if month.by_old.earned != month.by_new.earned { names.push("earned") }
