@@ -21,6 +21,7 @@
 10. Asking for an explanation changes none of my figures, nor whether I'm listed for review.
 11. My explanation never shows two lines that cancel each other.
 12. A line that nothing cancels is always shown, with its own dates and figures.
+13. What my leave cost is never blamed on new hours or an anniversary on its first day.
 
 ## Other rules that a user would notice
 
@@ -34,6 +35,9 @@
 - If it takes two events to part the balances, the earlier is named if they were still apart on the
   eve of the later, and otherwise the later. If each would part them alone, the earlier is named.
   Either way, the figure that it made differ has to differ at the end of that month.
+- Where a leave's days part the balances, it's named ahead of new hours or an anniversary on its first
+  day, even if the employee returns in that month. Such a change is named only for the cap that it
+  sets, and so only from the 1st on which the old formula applies that.
 - If the balances first part by one minute of earnings, the cause is the first change inside a month
   since the formulas last carried the same part of a minute. That can be years earlier. If a larger
   difference comes in the same month as such a minute, its cause is named instead.

@@ -141,6 +141,13 @@ spec fn blames_a_change_for_leave(parting: Parting, events: [Event]) -> Bool {
     and (date.year_month() == parting.month or parting.figures.differ_by_rounding())
 }
 
+// Says that the cause may be named in place of the event that the replays found.
+spec fn stands_in_for(found: Event, parting: Parting) -> Bool {
+  found.change is :hours(_) | :anniversary(_)
+    and parting.cause == Event { date: found.date, change: :leave }
+    and found.date > parting.month.first_day()
+}
+
 // Says that the figures are what one month added to the running totals, and its closing balance.
 spec fn are_figures_of(figures: Totals, months: [Totals], at: Int) -> Bool {
   end = months.get(at) else return false
@@ -162,6 +169,7 @@ fn find_parting(
   proved require is_timeline(events, as_of)
 
   claim if succeeds { is_first_parting(result, events, by_old, by_new) }
+  claim if succeeds and result is some(parting) { not blames_a_change_for_leave(parting, events) }
   claim if succeeds and result is some(parting) and parting.figures.differ_by_rounding() {
     parting.cause.date.day != 1 and parting.cause.change is not :hired(_) | :vacation(_)
   }
@@ -173,7 +181,8 @@ fn find_parting(
         and figures == parting.figures
         and day
           == (if parting.month == as_of.year_month() { as_of } else { parting.month.last_day() })
-        and events.get(at) == parting.cause
+        and events.get(at) is some(found)
+        and (parting.cause == found or stands_in_for(found, parting))
     }
   }
 
@@ -181,13 +190,24 @@ fn find_parting(
   month = events[0].date.year_month().plus_months(at) else panic("it's no later than as_of")
   figures = last_month_of(by_old[..at + 1], by_new[..at + 1])
   last_day = if month == as_of.year_month() { as_of } else { month.last_day() }
-  cause = if figures.differ_by_rounding() {
+  found = if figures.differ_by_rounding() {
     rounding.find_origin(events, policy, last_day)
   } else {
     find_first_cause(events, policy, last_day, figures)
   }
 
-  Parting { month, cause: events[cause], figures }
+  Parting { month, cause: settle_cause(events[found], events, month, figures), figures }
+}
+
+// Both searches take a day's events one at a time, so they can stop at new hours or an anniversary
+// that nobody worked under, because a leave began on the same day. Such a change only counts
+// through the cap that it sets, which the old formula applies from a 1st.
+fn settle_cause(found: Event, events: [Event], month: YearMonth, figures: Both) -> Event {
+  leave = Event { date: found.date, change: :leave }
+  if found.change is not :hours(_) | :anniversary(_) or not events.has(leave) { return found }
+
+  is_cap_in_force = found.date <= month.first_day()
+  if is_cap_in_force and not figures.differ_by_rounding() { found } else { leave }
 }
 
 fn first_difference(by_old: [Totals], by_new: [Totals]) -> Size? {

@@ -168,12 +168,23 @@ fn is_a_minute_of_earnings(month: Both) -> Bool {
   gaps == (1, 1) or gaps == (-1, -1)
 }
 
+fn any_career(drawn: Career, seed: u64) -> Career {
+  each(drawn, careers.busy(seed), careers.near_the_cap(seed), careers.leaving_on_a_change(seed))
+}
+
+// If the cause is a leave, this puts it ahead of its day's changes, so that the events before it
+// only have terms that were worked.
+fn timeline_around(cause: Event, career: Career, day: Date) -> List<Event> {
+  old.timeline(career.history(), day)
+    .sorted_by(event => (event.date, not (event == cause and cause.change is :leave)))
+}
+
 // This judges by what would have become of the balances, as an employee would.
 fn check_cause(career: Career, policy: Policy) {
   found = compare(career.history(), policy, career.as_of()).parting else return
   if is_a_minute_of_earnings(found.figures) { return }  // The test of earnings covers these.
   day = last_day_of(found.month, career)
-  events = old.timeline(career.history(), day)
+  events = timeline_around(found.cause, career, day)
   first = events.find(found.cause) else panic("the cause happened by the end of that month")
   end = first + events.count(event => event == found.cause)  // A row may be repeated.
 
@@ -216,7 +227,7 @@ fn check_cause(career: Career, policy: Policy) {
 
 test "the event that's named is the one that made the balances differ" (drawn: Career, seed: u64) {
   set_time_limit(120s)
-  career = each(drawn, careers.busy(seed), careers.near_the_cap(seed))
+  career = any_career(drawn, seed)
   tiers = career.policy().tiers.map(tier => Tier { ..tier, cap_days: 65_535 })
   check_cause(career, each(career.policy(), Policy { tiers, carryover_months: 600 }))
 }
@@ -225,7 +236,7 @@ test "a statement from the day before the cause doesn't show that difference yet
   drawn: Career,
   seed: u64,
 ) {
-  career = each(drawn, careers.busy(seed), careers.near_the_cap(seed))
+  career = any_career(drawn, seed)
   found = compare(career.history(), career.policy(), career.as_of()).parting else return
   eve = careers.later(found.cause.date, -1)
   if eve < career.hired() { return }
@@ -296,7 +307,7 @@ test "where only the earnings differ, the event that's named is one that account
   drawn: Career,
   seed: u64,
 ) {
-  career = each(drawn, careers.busy(seed), careers.near_the_cap(seed))
+  career = any_career(drawn, seed)
   policy = career.policy()
   found = compare(career.history(), policy, career.as_of()).parting else return
   Both { by_old, by_new } = found.figures
@@ -309,7 +320,7 @@ test "where only the earnings differ, the event that's named is one that account
   }
 
   // No such part was left before the cause, and one has been at the end of each month since.
-  events = old.timeline(career.history(), career.as_of())
+  events = timeline_around(found.cause, career, career.as_of())
   first = events.find(found.cause) else panic("it's one of the events")
   month = found.cause.date.year_month()
   day = last_day_of(month, career)
