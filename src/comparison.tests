@@ -134,6 +134,33 @@ test "when carryover expires, the year's first vacation is named" (
     == ("2024-03", Event { date: first, change: :vacation(480) })
 }
 
+// Stopped at the week of no hours, the old formula's cap would take all that was left to expire.
+test "a change after the vacation isn't named for what expired" {
+  rows = [
+    hire,
+    "2024-01-08,vacation,192",
+    "2024-02-01,leave,",
+    "2024-02-06,hours,0",
+    "2024-02-07,hours,40",
+  ]
+
+  expect parting(rows) == ("2024-03", on("2024-01-08", :vacation(192 * 60)))
+}
+
+test "a vacation that both formulas paid from the carryover isn't named for what expired" {
+  rows = [
+    hire,
+    "2024-01-01,hours,20",
+    "2024-01-01,vacation,72",
+    "2024-02-01,hours,40",
+    "2024-03-01,hours,10",
+    "2024-03-01,vacation,90",
+  ]
+
+  expect parting(rows[..4]) is none
+  expect parting(rows) == ("2024-03", on("2024-03-01", :vacation(90 * 60)))
+}
+
 fn by_month(timeline: [Event], policy: Policy, day: Date) -> List<Both> {
   events = timeline.filter(event => event.date <= day)
   by_new = accrual.accrue(periods.cut(events, policy, day), events, policy).months

@@ -573,3 +573,36 @@ test "a cut in hours on a leave's first day is named only if its cap parts the b
     "on 2026-06-16, the working week changed to 20:00.",
   ]
 }
+
+test "a cut in hours isn't named for what a vacation left to expire" with scenarios {
+  rows = """
+    employee,date,event,hours
+    Dee,2025-01-01,hired,40
+    Dee,2026-02-01,hours,20
+    Dee,2026-02-01,vacation,120
+    Dot,2025-01-01,hired,40
+    Dot,2026-02-01,hours,20
+    Dot,2026-02-02,vacation,120
+    """
+
+  ran = report(rows, "--as-of 2026-03-31")
+  expect printed(ran, "The balances first part in") == ["March 2026.", "February 2026."]
+  expect printed(ran, "Lost to the cap") == ["0:00 0:00", "0:00 0:00", "0:00 0:17", "0:00 0:17"]
+  expect printed(ran, "The cause:") == [
+    "on 2026-02-01, 120:00 of vacation was taken.",
+    "on 2026-02-01, the working week changed to 20:00.",
+  ]
+}
+
+test "of two vacations after a cut in hours, the first is named for what expired" with scenarios {
+  rows = """
+    employee,date,event,hours
+    Gil,2025-03-16,hired,40
+    Gil,2026-03-01,hours,20
+    Gil,2026-03-01,vacation,100
+    Gil,2026-03-20,vacation,4
+    """
+
+  expect printed(report(rows, "--as-of 2026-04-30"), "The cause:")
+    == ["on 2026-03-01, 100:00 of vacation was taken."]
+}
