@@ -175,4 +175,26 @@ pub fn leaving_on_a_change(seed: u64) -> Career {
   }
 }
 
+// This one changes its hours on the 1st, in the months before its carryover expires. A vacation on
+// the same day often makes room under a lower cap.
+pub fn changing_before_expiry(seed: u64) -> Career {
+  var rng = random.new(seed), steps: List<(Gap, Action)> = [(:season, :vacation(8))]
+  steps.push((:new_year, pick(edit rng, [Action.hours(:odd), :hours(:full), :vacation(8)])))
+  for _ in 0..1 + rng.below(3) {
+    steps.push((:next_first, :hours(pick(edit rng, [Week.half, :half, :half, :full]))))
+    hours = u8(30 + rng.below(90))
+    steps.push((pick(edit rng, [Gap.same_day, :same_day, :day]), :vacation(hours)))
+    if rng.below(3) == 0 { steps.push((:week, :vacation(4))) }
+  }
+
+  Career {
+    hired_after: pick(edit rng, [121, 152, 182]),  // These are on a 1st.
+    week: :full,
+    steps,
+    last_gap: :year,
+    carryover_months: pick(edit rng, [2, 3, 3, 12]),
+    cap_days: u16(5 + rng.below(11)),
+  }
+}
+
 fn pick<T: Copy>(edit rng: random.Rng, choices: [T]) -> T { choices[rng.below(choices.size)] }

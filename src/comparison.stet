@@ -66,7 +66,7 @@ fn compare_timeline(
   claim if succeeds { is_explained_if_asked(result, explain) }
 
   claim if succeeds and result.parting is some(parting) {
-    not blames_a_change_for_leave(parting, events)
+    not blames_a_change_for_leave(parting, events) and not blames_a_change_for_expiry(parting)
   }
 
   claim if succeeds { result.periods == periods.cut(events, policy, as_of) }
@@ -141,6 +141,15 @@ spec fn blames_a_change_for_leave(parting: Parting, events: [Event]) -> Bool {
     and (date.year_month() == parting.month or parting.figures.differ_by_rounding())
 }
 
+// Says that the cause isn't a vacation, though only what expired differs in that month.
+spec fn blames_a_change_for_expiry(parting: Parting) -> Bool {
+  Both { by_old, by_new } = parting.figures
+  by_old.earned == by_new.earned
+    and by_old.lost_to_cap == by_new.lost_to_cap
+    and by_old.expired != by_new.expired
+    and parting.cause.change is not :vacation(_)
+}
+
 // Says that the cause may be named in place of the event that the replays found.
 spec fn stands_in_for(found: Event, parting: Parting) -> Bool {
   found.change is :hours(_) | :anniversary(_)
@@ -169,7 +178,10 @@ fn find_parting(
   proved require is_timeline(events, as_of)
 
   claim if succeeds { is_first_parting(result, events, by_old, by_new) }
-  claim if succeeds and result is some(parting) { not blames_a_change_for_leave(parting, events) }
+  claim if succeeds and result is some(parting) {
+    not blames_a_change_for_leave(parting, events) and not blames_a_change_for_expiry(parting)
+  }
+
   claim if succeeds and result is some(parting) and parting.figures.differ_by_rounding() {
     parting.cause.date.day != 1 and parting.cause.change is not :hired(_) | :vacation(_)
   }

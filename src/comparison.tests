@@ -298,6 +298,19 @@ fn lost_by_old(events: [Event], policy: Policy, day: Date) -> Int {
   old.monthly_totals(events, policy, day).reversed()[0].lost_to_cap
 }
 
+test "where only what expired differs, a vacation that left it different is named" (seed: u64) {
+  career = careers.changing_before_expiry(seed)
+  policy = career.policy()
+  found = compare(career.history(), policy, career.as_of()).parting else return
+  if differing_figures(found.figures) != ["expired"] { return }
+  expect found.cause.change is :vacation(_)
+
+  // It would have differed had nothing happened after that vacation's month.
+  day = last_day_of(found.month, career)
+  events = old.timeline(career.history(), found.cause.date.year_month().last_day())
+  expect differing_figures(replay(events, policy, day)).has("expired")
+}
+
 fn differing_figures(month: Both) -> List<Text> {
   var names = List<Text>()
   if month.by_old.earned != month.by_new.earned { names.push("earned") }
