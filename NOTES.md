@@ -22,6 +22,7 @@
 11. My explanation never shows two lines that cancel each other.
 12. A line that nothing cancels is always shown, with its own dates and figures.
 13. What my leave cost is never blamed on new hours or an anniversary on its first day.
+14. If only what expired differs in the month when my balances part, the cause is a vacation.
 
 ## Other rules that a user would notice
 
@@ -38,6 +39,9 @@
 - Where a leave's days part the balances, it's named ahead of new hours or an anniversary on its first
   day, even if the employee returns in that month. Such a change is named only for the cap that it
   sets, and so only from the 1st on which the old formula applies that.
+- If only what expired differs and the replays name no vacation, the cause is the first one that the
+  old formula could pay from newer days than those that expired. If there's none, the run stops as it
+  does for any bad answer from the old module.
 - If the balances first part by one minute of earnings, the cause is the first change inside a month
   since the formulas last carried the same part of a minute. That can be years earlier. If a larger
   difference comes in the same month as such a minute, its cause is named instead.

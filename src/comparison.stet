@@ -1,6 +1,7 @@
 // Runs both formulas on one history, and finds where and why their balances part.
 import time { Date, YearMonth }
 import ./accrual
+import ./expiry
 import ./explanation { Explanation }
 import ./history { Event, History, is_career, is_timeline }
 import ./ledger { Lot, Totals, adds_up, last_month }
@@ -152,6 +153,10 @@ spec fn blames_a_change_for_expiry(parting: Parting) -> Bool {
 
 // Says that the cause may be named in place of the event that the replays found.
 spec fn stands_in_for(found: Event, parting: Parting) -> Bool {
+  if blames_a_change_for_expiry(Parting { ..parting, cause: found }) {
+    return parting.cause.change is :vacation(_)
+  }
+
   found.change is :hours(_) | :anniversary(_)
     and parting.cause == Event { date: found.date, change: :leave }
     and found.date > parting.month.first_day()
@@ -208,13 +213,19 @@ fn find_parting(
     find_first_cause(events, policy, last_day, figures)
   }
 
-  Parting { month, cause: settle_cause(events[found], events, month, figures), figures }
+  cause = if figures.differ_only_in_expiry() and events[found].change is not :vacation(_) {
+    expiry.find_vacation(events, policy, month, by_old, by_new) else fail old.BadAnswer.unexplained
+  } else {
+    prefer_leave(events[found], events, month, figures)
+  }
+
+  Parting { month, cause, figures }
 }
 
 // Both searches take a day's events one at a time, so they can stop at new hours or an anniversary
 // that nobody worked under, because a leave began on the same day. Such a change only counts
 // through the cap that it sets, which the old formula applies from a 1st.
-fn settle_cause(found: Event, events: [Event], month: YearMonth, figures: Both) -> Event {
+fn prefer_leave(found: Event, events: [Event], month: YearMonth, figures: Both) -> Event {
   leave = Event { date: found.date, change: :leave }
   if found.change is not :hours(_) | :anniversary(_) or not events.has(leave) { return found }
 
@@ -364,6 +375,12 @@ fn Both.shares_a_difference(self, other: Both) -> Bool {
 fn Both.differ_by_rounding(self) -> Bool {
   gap = @by_new.remaining - @by_old.remaining
   gap.abs() == 1 and @by_new.earned - @by_old.earned == gap
+}
+
+fn Both.differ_only_in_expiry(self) -> Bool {
+  @by_old.expired != @by_new.expired
+    and @by_old.earned == @by_new.earned
+    and @by_old.lost_to_cap == @by_new.lost_to_cap
 }
 
 fn differs_in(a: Both, b: Both, figure: fn(Totals) -> Int) -> Bool {

@@ -1,4 +1,5 @@
 import ./careers { Career }
+import ./old { Old }
 import ./policy { Tier }
 import ./samples { date, history_of, on, sample_policy }
 
@@ -161,6 +162,32 @@ test "a vacation that both formulas paid from the carryover isn't named for what
   expect parting(rows) == ("2024-03", on("2024-03-01", :vacation(90 * 60)))
 }
 
+// The leave costs the 8 hours by which 2023's expiry differs, so it's 2024's that parts the
+// balances.
+test "a vacation is named for what expired, even if a leave hid its effect for a year" {
+  rows = [
+    hire,
+    "2024-02-05,vacation,8",
+    "2025-06-16,leave,",
+    "2025-07-01,returned,",
+    "2025-09-01,vacation,4",
+  ]
+
+  tier = Tier { from_years: 0, days_per_year: 24, cap_days: 120 }
+  policy = Policy { tiers: [tier], carryover_months: 18 }
+  found = compare(history_of(rows[..each(4, 5)]), policy, date("2026-06-30")).parting
+    else panic("they part")
+  expect "{found.month}" == "2026-06" and differing_figures(found.figures) == ["expired"]
+  expect found.cause == on("2024-02-05", :vacation(480))
+}
+
+test "the old module is refused if only what expired differs, and no vacation could have done it" {
+  Old.monthly_totals.answer_next([
+    Totals { earned: 960, taken: 0, expired: 60, lost_to_cap: 0, remaining: 900 },
+  ])
+  expect compared([hire], "2023-01-31") fails old.BadAnswer.unexplained
+}
+
 fn by_month(timeline: [Event], policy: Policy, day: Date) -> List<Both> {
   events = timeline.filter(event => event.date <= day)
   by_new = accrual.accrue(periods.cut(events, policy, day), events, policy).months
@@ -196,7 +223,13 @@ fn is_a_minute_of_earnings(month: Both) -> Bool {
 }
 
 fn any_career(drawn: Career, seed: u64) -> Career {
-  each(drawn, careers.busy(seed), careers.near_the_cap(seed), careers.leaving_on_a_change(seed))
+  each(
+    drawn,
+    careers.busy(seed),
+    careers.near_the_cap(seed),
+    careers.leaving_on_a_change(seed),
+    careers.changing_before_expiry(seed),
+  )
 }
 
 // If the cause is a leave, this puts it ahead of its day's changes, so that the events before it
