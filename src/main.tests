@@ -606,3 +606,26 @@ test "of two vacations after a cut in hours, the first is named for what expired
   expect printed(report(rows, "--as-of 2026-04-30"), "The cause:")
     == ["on 2026-03-01, 100:00 of vacation was taken."]
 }
+
+test "a decimal comma is refused, if the column after the hours has no name" with scenarios {
+  // An export that ends each row with a comma gives the second form.
+  slip = each("A,2026-02-02,vacation,7,5", "A,2026-02-02,vacation,7,5,")
+  expect report(
+    "employee,date,event,hours,\nA,2026-01-01,hired,40,\n{slip}\n",
+    "--as-of 2026-04-30",
+  )
+    == refused(
+      "staff.csv: line 3: the unnamed column after hours must be empty, since times are written as 37:30, not 37,5"
+    )
+}
+
+test "a named column after the hours is ignored, and so is an unnamed one elsewhere"
+    with scenarios {
+  rows = """
+    ,employee,date,event,hours,note
+    1,A,2026-01-01,hired,40,
+    2,A,2026-02-02,vacation,7,5
+    """
+
+  expect printed(report(rows, "--as-of 2026-04-30"), "Taken") == ["7:00 7:00"]
+}
