@@ -113,3 +113,46 @@ test "an unknown event or an impossible date is refused" {
 test "a file without the columns is refused" {
   expect parse(each("", "name,day\n", hire)) fails BadRow { line: 1, problem: :no_header }
 }
+
+type Spare = unnamed | named
+type Spares = List<Spare> where it.size <= 2
+
+// Returns the cells of a career's file, header first, with its columns in any order. The one after
+// the hours has no name, and is blank. The spare ones are anywhere else, and are filled in.
+fn exported(spares: Spares, seed: u64) -> List<List<Text>> {
+  var rng = random.new(seed), order = List.filled_by(4 + spares.size, at => at)
+  rng.shuffle(edit order)
+  var header: List<Text> = ["employee", "date", "event", "hours,"]
+  for at, spare in spares {
+    header.push(if spare is :named { "note {at}" } else { "" })
+  }
+
+  var lines: List<List<Text>> = [header]
+  for row in careers.busy(seed).rows() {
+    var cells = "ann,{row}".split(',').map(cell => "{cell}")
+    cells[3].add("," + " ".repeat(rng.below(3)))
+    lines.push(cells + spares.map(_ => "5"))
+  }
+
+  lines.map(cells => order.map(at => cells[at]).join(",").split(',').map(cell => "{cell}"))
+}
+
+fn parse_cells(lines: [List<Text>]) -> List<History> {
+  parse(lines.map(cells => cells.join(",")).join("\n"))
+}
+
+test "no time is cut short at a decimal comma, and spare columns change nothing" (
+  spares: Spares,
+  seed: u64,
+  row: u8,
+  fraction: u8,
+) {
+  var lines = exported(spares, seed)
+  expect parse_cells(lines) == [careers.busy(seed).history()]
+
+  // The fraction fills the blank cell, or pushes it along.
+  at = 1 + Int(row) % (lines.size - 1)
+  after_hours = (lines[0].find("hours") else panic("it's in the header")) + 1
+  lines[at][after_hours] = each("{fraction}", "{fraction},")
+  expect parse_cells(lines) fails BadRow { line: at + 1, .. }
+}
