@@ -65,6 +65,10 @@ in any order. Times are written as `40` or `37:30`, both here and in the stateme
 | `returned` | the first day back | empty |
 | `vacation` | the day on which it's charged | the time taken |
 
+Other columns are ignored, with one exception. A decimal comma, as in `7,5`, spills into the column
+just after `hours`, so if that has no name, a row with anything but spaces in it is refused. **If it has
+a name, the slip can't be told from a note,** and `7,5` is read as 7:00 with no warning.
+
 Leaving can't be recorded, so give the command current staff only.
 
 The policy is a JSON file like sample/policy.json. Each tier gives the `days_per_year` and the

@@ -45,6 +45,7 @@ pub table Problem | message: LogLine {
   year_zero       | "there is no year 0"
   bad_week        | "hours must be a working week from 0 to 168:00, such as 40 or 37:30"
   bad_vacation    | "hours must be the time taken, from 0:01 to 8784:00, such as 8 or 7:30"
+  decimal_comma   | "the unnamed column after hours must be empty, since times are written as 37:30, not 37,5"
   unwanted_hours  | "hours must be empty for this event"
   not_hired       | "the employee hasn't been hired by this date"
   hired_twice     | "the employee has already been hired"
@@ -75,6 +76,7 @@ pub fn parse(text: Str) -> List<History> {
     fail BadRow { line: 1, problem: :no_header }
   }
 
+  refuse_decimal_commas(text, reader.names)
   while reader.next() {
     row = reader.decode<Row>(csv.RecordOptions { trim_cells: true })
     event = row.to_event() catch problem { fail BadRow { line: reader.line, problem } }
@@ -87,6 +89,23 @@ pub fn parse(text: Str) -> List<History> {
   histories.sort_by(history => history.employee[..])
   histories
 }
+
+// A header that ends with a comma leaves room for the second half of a time such as 7,5. This reads
+// the rows by itself, since that half may also make a row too long for the named reader.
+fn refuse_decimal_commas(text: Str, names: [Text]) {
+  column = (names.find("hours") else panic("the header has been checked")) + 1
+  if names.get(column) is not some("") { return }
+
+  var reader = csv.reader(text, ',')
+  while reader.next() {
+    if reader.row.get(column) is some(cell) and not trim_spaces(cell).is_empty() {
+      fail BadRow { line: reader.line, problem: :decimal_comma }
+    }
+  }
+}
+
+// Removes what `trim_cells` does.
+fn trim_spaces(text: Str) -> Str { text.trim_chars(ascii_set(" \t")) }
 
 fn Row.to_event(self) -> Event {
   if @employee.is_empty() { fail Problem.no_employee }
