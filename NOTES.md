@@ -48,8 +48,7 @@
 - A statement gives the first parting even if the balances agree again by now.
 - A day's events apply in this order: hire or anniversary, return, hours, leave, vacation. The day's
   earnings come after them.
-- A vacation row is charged in full on its date. Record one that spans an expiry as two rows.
-  Repeated vacation rows all count.
+- Repeated vacation rows all count.
 - Vacation may be taken in advance. The balance goes below zero, and later earnings repay it.
 - If the cap falls below the balance, the new formula adds nothing until the balance is under it.
 - Carryover expires during unpaid leave too.

@@ -65,6 +65,12 @@ in any order. Times are written as `40` or `37:30`, both here and in the stateme
 | `returned` | the first day back | empty |
 | `vacation` | the day on which it's charged | the time taken |
 
+**Split a vacation that spans an expiry into two rows,** one for the days up to the expiry and one for
+those after it. A row is charged in full on its date, so otherwise the later days are paid from
+carryover that should have expired, and the new balance is too high, with no warning. With the sample
+policy, someone who was hired on 2025-01-01 at 40 hours and takes 40 from 2026-03-30 has 64:00 on
+2026-04-30. Recorded as 16 in March and 24 in April, it's 40:00, which is right.
+
 Other columns are ignored, with one exception. A decimal comma, as in `7,5`, spills into the column
 just after `hours`, so if that has no name, a row with anything but spaces in it is refused. **If it has
 a name, the slip can't be told from a note,** and `7,5` is read as 7:00 with no warning.

@@ -629,3 +629,19 @@ test "a named column after the hours is ignored, and so is an unnamed one elsewh
 
   expect printed(report(rows, "--as-of 2026-04-30"), "Taken") == ["7:00 7:00"]
 }
+
+test "a vacation that spans an expiry is charged in full on its date, unless it's split"
+    with scenarios {
+  rows = """
+    employee,date,event,hours
+    Hal,2025-01-01,hired,40
+    Hal,2026-03-30,vacation,40
+    Ida,2025-01-01,hired,40
+    Ida,2026-03-30,vacation,16
+    Ida,2026-04-01,vacation,24
+    """
+
+  // Each statement has the balances on the given day, and then at the end of March.
+  expect printed(report(rows, "--as-of 2026-04-30"), "Closing balance")
+    == ["24:00 64:00", "8:00 48:00", "24:00 40:00", "32:00 48:00"]
+}
