@@ -156,3 +156,17 @@ test "no time is cut short at a decimal comma, and spare columns change nothing"
   lines[at][after_hours] = each("{fraction}", "{fraction},")
   expect parse_cells(lines) fails BadRow { line: at + 1, .. }
 }
+
+test "a column that's named only with spaces has no name" {
+  header = "employee,date,event,hours, , \n"
+  expect parse(header + "{hire},,5") == read([hire])
+  expect parse(header + "{hire},5,") fails BadRow { line: 2, problem: :decimal_comma }
+}
+
+test "two columns of the same name are refused, whatever spaces they have" {
+  header = each("hours,hours,x", "hours, hours,x", "hours,x , x")
+  expect parse("employee,date,event,{header}\n{hire},,") fails csv.ParseError {
+    line: 1,
+    kind: :duplicate_column,
+  }
+}

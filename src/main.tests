@@ -645,3 +645,16 @@ test "a vacation that spans an expiry is charged in full on its date, unless it'
   expect printed(report(rows, "--as-of 2026-04-30"), "Closing balance")
     == ["24:00 64:00", "8:00 48:00", "24:00 40:00", "32:00 48:00"]
 }
+
+test "spaces around a column's name or the chosen employee are ignored" with scenarios {
+  rows = [
+    " employee, date, event, hours , ",
+    "Bo Chen, 2026-01-01, hired, 37:30, ",
+    "Bo Chen, 2026-02-02, vacation, 7:30,",
+    "Cy, 2026-01-01, hired, 40,",
+  ].join("\n")
+
+  ran = report(rows, `--as-of 2026-04-30 --employee " Bo Chen "`)
+  expect printed(ran, "==") == ["Bo Chen: vacation to the end of 2026-04-30 =="]
+  expect printed(ran, "Closing balance") == ["52:30 52:30"]
+}
