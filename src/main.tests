@@ -1,5 +1,6 @@
 // These tests run the real main, and the real Python, on a simulated machine.
 import json
+import random
 import server/scenarios { CommandResult, run_command }
 import ./careers
 import ./hours
@@ -657,4 +658,23 @@ test "spaces around a column's name or the chosen employee are ignored" with sce
   ran = report(rows, `--as-of 2026-04-30 --employee " Bo Chen "`)
   expect printed(ran, "==") == ["Bo Chen: vacation to the end of 2026-04-30 =="]
   expect printed(ran, "Closing balance") == ["52:30 52:30"]
+}
+
+fn padded(edit rng: random.Rng, name: Str) -> Text {
+  spaces = ["", " ", " ", "  ", "\t"]
+  "{spaces[rng.below(spaces.size)]}{name}{spaces[rng.below(spaces.size)]}"
+}
+
+test "spaces around a name never change a report" (seed: u64) with scenarios {
+  lines = staff.replace("bo", "bo chen").lines().map(line => "{line},,")
+  var rng = random.new(seed), spaced: Text = each("", "\u{feff}", "\n")
+  for line in lines {
+    spaced.add(line.split(',').map(cell => padded(edit rng, cell)).join(",") + "\n")
+  }
+
+  plain = lines.join("\n")
+  options = "--as-of 2023-06-30"
+  expect report(plain, options).exit_code == 0 and report(spaced, options) == report(plain, options)
+  expect report(spaced, "{options} --employee '{padded(edit rng, "bo chen")}'")
+    == report(plain, "{options} --employee 'bo chen'")
 }
