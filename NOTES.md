@@ -23,6 +23,7 @@
 12. A line that nothing cancels is always shown, with its own dates and figures.
 13. What my leave cost is never blamed on new hours or an anniversary on its first day.
 14. If only what expired differs in the month when my balances part, the cause is a vacation.
+15. Spaces around a name never change a report.
 
 ## Other rules that a user would notice
 

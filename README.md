@@ -56,6 +56,8 @@ above it that's still there, so of `-2:00`, `-2:00` and `+2:00`, the first stays
 
 The history is a CSV file with the columns `employee`, `date`, `event` and `hours`. Its rows may be
 in any order. Times are written as `40` or `37:30`, both here and in the statements.
+Spaces and tabs are ignored around a cell, a column's name and the value of `--employee`. A column
+that's named only with spaces has no name, and two columns of the same name are refused.
 
 | event | date | hours |
 |-|-|-|

@@ -69,7 +69,8 @@ Row is csv.Csv
 data Entry { line: Size, kind: Kind, event: Event }
 
 // Returns each employee's history, in order of name.
-pub fn parse(text: Str) -> List<History> {
+pub fn parse(file: Str) -> List<History> {
+  text = with_trimmed_header(file)
   var entries = Map<Text, List<Entry>>()
   var reader = csv.named_reader(text, ',')
   if not ["employee", "date", "event", "hours"].all(column => reader.names.has(column)) {
@@ -90,6 +91,20 @@ pub fn parse(text: Str) -> List<History> {
   histories
 }
 
+// It's too late to rename the columns of a named reader, which refuses two that are named " ".
+fn with_trimmed_header(text: Str) -> Text {
+  var reader = csv.reader(text, ','), changes = List<csv.Change>()
+  if not reader.next() { return text }
+  for column, name in reader.row {
+    if trim_spaces(name) != name {
+      changes.push(:set(reader.row_number, column, trim_spaces(name)))
+    }
+  }
+
+  if changes.is_empty() { return text }
+  csv.with_changes(text, csv.Writer.for_programs(','), changes)
+}
+
 // A header that ends with a comma leaves room for the second half of a time such as 7,5. This reads
 // the rows by itself, since that half may also make a row too long for the named reader.
 fn refuse_decimal_commas(text: Str, names: [Text]) {
@@ -104,8 +119,8 @@ fn refuse_decimal_commas(text: Str, names: [Text]) {
   }
 }
 
-// Removes what `trim_cells` does.
-fn trim_spaces(text: Str) -> Str { text.trim_chars(ascii_set(" \t")) }
+// Removes the spaces and tabs around a name, as `trim_cells` does around a cell.
+pub fn trim_spaces(text: Str) -> Str { text.trim_chars(ascii_set(" \t")) }
 
 fn Row.to_event(self) -> Event {
   if @employee.is_empty() { fail Problem.no_employee }

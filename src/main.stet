@@ -46,7 +46,8 @@ fn read_histories(options: Options) -> List<History> {
   text = read_text(options.history)
   var histories = history.parse(text) catch e { fail bad_input("{options.history}: {e}") }
   histories.retain(each => each.events[0].date <= options.as_of)
-  if options.employee is some(name) {
+  if options.employee is some(given) {
+    name = history.trim_spaces(given)
     histories.retain(each => each.employee == name)
     if histories.is_empty() {
       fail bad_input("nobody named {name} was hired by {options.as_of}")
