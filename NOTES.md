@@ -37,9 +37,10 @@
 - If it takes two events to part the balances, the earlier is named if they were still apart on the
   eve of the later, and otherwise the later. If each would part them alone, the earlier is named.
   Either way, the figure that it made differ has to differ at the end of that month.
-- Where a leave's days part the balances, it's named ahead of new hours or an anniversary on its first
-  day, even if the employee returns in that month. Such a change is named only for the cap that it
-  sets, and so only from the 1st on which the old formula applies that.
+- A leave that begins inside a month is named ahead of new hours or an anniversary on its first day,
+  even if the employee returns in that month. Such a change is named only for its cap: a lower one
+  that cuts the old balance in a later month, or a higher one that lets the new balance pass the old,
+  where they'd otherwise have closed that month equal.
 - If only what expired differs and the replays name no vacation, the cause is the first one that the
   old formula could pay from newer days than those that expired. If there's none, the run stops as it
   does for any bad answer from the old module.

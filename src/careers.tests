@@ -149,11 +149,18 @@ pub fn near_the_cap(seed: u64) -> Career {
   }
 }
 
-// This one's leaves begin on the day of new hours, or of its first anniversary.
+// This one's leaves begin on the day of new hours, or of its first anniversary. Half the time, the
+// balance is just under the cap by then.
 pub fn leaving_on_a_change(seed: u64) -> Career {
   var rng = random.new(seed), steps = List<(Gap, Action)>()
   var gap = pick(edit rng, [Gap.season, :year, :year])
-  for _ in 0..1 + rng.below(3) {
+  is_near_the_cap = rng.below(2) == 0
+  if is_near_the_cap {
+    steps = [(:season, :hours(:half)), (:next_first, :vacation(8)), (:next_first, :hours(:half))]
+    gap = :day
+  }
+
+  for _ in 0..1 + rng.below(2) {
     if gap is not :year or rng.below(2) == 0 {
       steps.push((gap, :hours(pick(edit rng, Week.all))))
       gap = :same_day
@@ -167,11 +174,11 @@ pub fn leaving_on_a_change(seed: u64) -> Career {
 
   Career {
     hired_after: u8(rng.below(256)),
-    week: pick(edit rng, [Week.full, :odd, :half, :tiny]),
+    week: if is_near_the_cap { :half } else { pick(edit rng, [Week.full, :odd, :half, :tiny]) },
     steps,
     last_gap: pick(edit rng, [Gap.same_day, :month_end, :season]),
     carryover_months: pick(edit rng, [3, 30]),
-    cap_days: pick(edit rng, [0, 25]),
+    cap_days: if is_near_the_cap { 25 } else { pick(edit rng, [0, 25]) },
   }
 }
 

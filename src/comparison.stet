@@ -131,15 +131,19 @@ spec fn is_first_parting(
     and parting.cause.date <= parting.month.last_day()
 }
 
-// Says that the cause is new hours or an anniversary on the first day of a leave that may have cost
-// something. It cost nothing if it began on a 1st, which both formulas treat alike, or if its first
-// month closed on equal balances and no minute of rounding came after.
+// Says that the cause is new hours or an anniversary on the first day of a leave whose cost may be
+// what parted the balances. It can't be if the leave began on a 1st, which both formulas treat
+// alike. Nor, but for a minute of rounding, if the leave's first month closed on equal balances, or
+// on a new one that's higher and lost less to the cap.
 spec fn blames_a_change_for_leave(parting: Parting, events: [Event]) -> Bool {
   Event { date, change } = parting.cause
+  Both { by_old, by_new } = parting.figures
+  has_gained = by_new.remaining > by_old.remaining and by_new.lost_to_cap < by_old.lost_to_cap
   change is :hours(_) | :anniversary(_)
     and (any event in events { event.date == date and event.change is :leave })
     and date.day != 1
-    and (date.year_month() == parting.month or parting.figures.differ_by_rounding())
+    and (parting.figures.differ_by_rounding()
+      or (date.year_month() == parting.month and not has_gained))
 }
 
 // Says that the cause isn't a vacation, though only what expired differs in that month.
@@ -216,7 +220,7 @@ fn find_parting(
   cause = if figures.differ_only_in_expiry() and events[found].change is not :vacation(_) {
     expiry.find_vacation(events, policy, month, by_old, by_new) else fail old.BadAnswer.unexplained
   } else {
-    prefer_leave(events[found], events, month, figures)
+    prefer_leave(events[found], events, policy, last_day, figures)
   }
 
   Parting { month, cause, figures }
@@ -225,12 +229,30 @@ fn find_parting(
 // Both searches take a day's events one at a time, so they can stop at new hours or an anniversary
 // that nobody worked under, because a leave began on the same day. Such a change only counts
 // through the cap that it sets, which the old formula applies from a 1st.
-fn prefer_leave(found: Event, events: [Event], month: YearMonth, figures: Both) -> Event {
+fn prefer_leave(
+  found: Event,
+  events: [Event],
+  policy: Policy,
+  last_day: Date,
+  actual: Both,
+) -> Event {
+  proved require is_career(events) and events[0].date <= last_day
+
   leave = Event { date: found.date, change: :leave }
   if found.change is not :hours(_) | :anniversary(_) or not events.has(leave) { return found }
+  if actual.differ_by_rounding() { return leave }
+  if found.date <= last_day.year_month().first_day() { return found }
 
-  is_cap_in_force = found.date <= month.first_day()
-  if is_cap_in_force and not figures.differ_by_rounding() { found } else { leave }
+  // After a return in the same month, a higher cap can let the new balance pass the old one. That's
+  // the cause if the earlier cap would have hidden what the leave cost.
+  if not actual.gains_by_the_cap() { return leave }
+  unchanged = events.filter(event => {
+    event.date <= last_day
+      and not (event.date == found.date and event.change is :hours(_) | :anniversary(_))
+  })
+
+  replayed = replay(unchanged, policy, last_day)
+  if replayed.by_old.remaining == replayed.by_new.remaining { found } else { leave }
 }
 
 fn first_difference(by_old: [Totals], by_new: [Totals]) -> Size? {
@@ -381,6 +403,10 @@ fn Both.differ_only_in_expiry(self) -> Bool {
   @by_old.expired != @by_new.expired
     and @by_old.earned == @by_new.earned
     and @by_old.lost_to_cap == @by_new.lost_to_cap
+}
+
+fn Both.gains_by_the_cap(self) -> Bool {
+  @by_new.remaining > @by_old.remaining and @by_new.lost_to_cap < @by_old.lost_to_cap
 }
 
 fn differs_in(a: Both, b: Both, figure: fn(Totals) -> Int) -> Bool {

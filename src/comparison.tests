@@ -95,6 +95,37 @@ test "a leave is named if a vacation only kept the cap from hiding what it cost"
   expect cause_at_the_cap(rows[..] + ["2024-06-11,vacation,8"]) == on("2024-06-03", :leave)
 }
 
+// The balance is 230 hours on 1 June, so the old formula ends the month at its cap of 240.
+fn cause_near_the_cap(hours: Str, back_on: Str) -> Event? {
+  cause_at_the_cap([
+    "2024-05-01,vacation,26",
+    "2024-06-03,hours,{hours}",
+    "2024-06-03,leave,",
+    "{back_on},returned,",
+  ])
+}
+
+test "new hours on a leave's first day are named if only their higher cap parts the balances" {
+  expect cause_near_the_cap("40", "2024-06-05") is none
+  expect cause_near_the_cap("48", "2024-06-05") == on("2024-06-03", :hours(2880))
+
+  // This leave parts them by itself, though the new hours more than make up for it.
+  expect cause_near_the_cap("40", "2024-06-20") == on("2024-06-03", :leave)
+  expect cause_near_the_cap("80", "2024-06-20") == on("2024-06-03", :leave)
+
+  // A lower cap only keeps the old one from hiding what the leave cost.
+  expect cause_near_the_cap("20", "2024-06-05") == on("2024-06-03", :leave)
+}
+
+test "an anniversary on a leave's first day is named if only its higher cap parts the balances" {
+  rows = [
+    "2024-06-03,hired,40", "2026-05-01,vacation,26", "2026-06-03,leave,", "2026-06-05,returned,",
+  ]
+  policy = Policy { ..sample_policy(), carryover_months: 24 }
+  expect compare(history_of(rows), policy, date("2026-06-30")).parting?.cause
+    == on("2026-06-03", :anniversary(2))
+}
+
 test "at the cap, a vacation is named unless the balances agree again before the next" {
   first = ["2024-06-03,vacation,8"]
   expect cause_at_the_cap(first) is none
@@ -314,7 +345,7 @@ test "a statement from the day before the cause doesn't show that difference yet
 }
 
 // Nobody earns anything on terms that begin with a leave, so all that they can do is set a cap.
-test "a change on a leave's first day is named only if its cap would take something" (seed: u64) {
+test "a change on a leave's first day is named only for the cap that it sets" (seed: u64) {
   career = careers.leaving_on_a_change(seed)
   found = compare(career.history(), career.policy(), career.as_of()).parting else return
   leave = Event { date: found.cause.date, change: :leave }
@@ -322,6 +353,17 @@ test "a change on a leave's first day is named only if its cap would take someth
   events = old.timeline(career.history(), day)
   if found.cause == leave or not events.has(leave) { return }
 
+  // The new balance may have risen above the earlier cap, where it would otherwise have stopped.
+  Both { by_old, by_new } = found.figures
+  if by_new.remaining > by_old.remaining
+      and leave.date.year_month() == found.month
+      and leave.date.day != 1 {
+    unchanged = events.filter(event => event.date != leave.date or event == leave)
+    expect by_old.lost_to_cap > 0 and gaps(unchanged, career.policy(), day).last() == 0
+    return
+  }
+
+  // Or else it's a lower cap, which would take something.
   with_it = events.filter(event => event.date <= leave.date)
   without_it = with_it.filter(event => event != found.cause)
   expect lost_by_old(with_it, career.policy(), day) > lost_by_old(without_it, career.policy(), day)
