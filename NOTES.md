@@ -2,10 +2,13 @@
 
 ## Open questions for the owner
 
-- Which lines should stay when one has several opposites, as with `-2:00`, `-2:00` and `+2:00`, all
-  under `hours`? Leaving out "each line that another line cancels" would drop all three, and break
-  rule 8. So for now lines cancel in pairs: going down the table, each cancels the nearest opposite
-  above it that's still there. Here the first `-2:00` stays.
+- Should a vacation be named where earnings differ as well as what expired? Someone is hired on
+  2025-01-01 at 40 hours, goes to 20 and takes 120 on 2026-02-01, and goes to 24 on 2026-03-16. With
+  the sample policy, the cause is the cut to 20, though its cap took nothing. Rule 14 doesn't cover
+  that, and all other causes were to stay as they are, so for now it's the cut.
+- Should higher hours on a leave's first day be named for someone who is already at the cap? The leave
+  costs nothing, and the balances part once they're back and earning under the higher cap. For now the
+  cause is the return, for the same reason.
 
 ## Rules that must always hold
 
@@ -71,8 +74,9 @@
   each earns to the nearest minute, halves up. Leave, in the period or else on that first day, is
   named ahead of hours and seniority. A new tier with the same days a year isn't new seniority.
 - Two dated lines cancel if they count under the same name for `Mainly` and their Changes are exact
-  opposites. Both are left out, and the rest keep their order. If none stays, the table still has its
-  header, `rounding` and `in all`.
+  opposites. Going down the table, each cancels the nearest opposite above it that's still there. Both
+  are left out, and the rest keep their order. If none stays, the table still has its header,
+  `rounding` and `in all`.
 - The `rounding` line is what the other lines leave over. It can be below zero without breaking rule
   6, since the lines are rounded, while the balances carry their part of a minute forward.
 - If the old module's figures can't be explained within rule 9, or have days expire in the wrong

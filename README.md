@@ -102,6 +102,10 @@ event to go. If that difference was already there on the day before the event, i
 that day. A difference of one minute in earnings can come from rounding, so that's traced to the
 change that left the formulas a part of a minute apart.
 
+Where a leave's days part the balances, the leave is named, and not new hours or an anniversary on its
+first day. Such a change is named only for the cap that it sets. If only what expired differs, the cause
+is a vacation that the old formula paid from newer days.
+
 ## What's proved
 
 The proofs start from the events that were read from the file and the old module's answers, and stop
@@ -134,6 +138,12 @@ totals and the carryover are proved to be what those days add up to.
 - The cause is one of the employee's events, from that month or earlier. If the balances part by one
   minute of earnings, it's never the hire, a vacation or an event on the 1st. That it made the
   balances differ, and was the first event to do so, is only tested.
+- Take a leave that begins after the 1st. New hours or an anniversary on its first day are never named
+  for a minute of earnings. Nor are they named if the balances part in that same month, unless the new
+  one is higher and lost less to the cap. That the cap is what parted them whenever such a change is
+  named is only tested.
+- If only what expired differs in the month of the parting, the cause is a vacation. Finding one is
+  checked on every run, and that it's the right one is only tested.
 - Every history that's selected is compared. Those picked for review are exactly those whose new
   balance is lower than their old one.
 
@@ -161,18 +171,20 @@ These are only tested, on examples and on generated careers:
   the events before it mustn't have parted the balances in that month already. Where something does,
   that's tested only on histories that are built around a known cause. A statement for the day before
   it mustn't show that difference yet. A minute of earnings has to be traced to the change that left
-  a part of a minute behind.
+  a part of a minute behind. A change on a leave's first day has to have set a cap that would matter.
 - **An explanation's months, and each line's dates, reason and figures.** They're compared with a
   model that goes day by day. An explained run is also compared with a plain one.
 - **Reading the history and printing.** The command's printed totals and review list are compared
-  with the models.
+  with the models. Spaces around a name mustn't change a report, and a decimal comma has to be refused
+  wherever `hours` and the unnamed column after it stand.
 
 Reading the policy, choosing who gets a statement, the rest of the wording and the exit codes are
 tested on examples alone.
 
-Every run checks that the old module's anniversaries are in order and within the employment, and that
-it gives totals that add up for each month. An explained run also checks that rounding is at most a
-minute for each of the employee's periods, and that the formulas differ in what expired only on a day
-of expiry. Otherwise it exits with 1. That real histories always pass those checks is only tested.
+Every run checks that the old module's anniversaries are in order and within the employment, that it
+gives totals that add up for each month, and that there's a vacation to name if only what expired
+differs. An explained run also checks that rounding is at most a minute for each of the employee's
+periods, and that the formulas differ in what expired only on a day of expiry. Otherwise it exits
+with 1. That real histories always pass those checks is only tested.
 
 slow/larger.sh tries a larger staff and explains the longest career, which the gate leaves out.
