@@ -22,7 +22,7 @@ The last command prints one statement, and no review list. Part of it reads:
 
 The exit code is 0 for a report, even if people are listed for review, 1 if the old module fails, 2
 for bad input or a missing part of out/, 3 if output was lost, and 101 for a crash, as when Python is
-killed. 10,000 employees with 2.4 million rows take about 50 seconds, mostly in Python. Each row
+killed. 10,000 employees with 2.4 million rows take a minute or two, mostly in Python. Each row
 between a cause and its parting costs a replay, so carryover that lasts for years makes a run several
 times slower.
 
