@@ -106,6 +106,17 @@ Where a leave's days part the balances, the leave is named, and not new hours or
 first day. Such a change is named only for the cap that it sets. If only what expired differs, the cause
 is a vacation that the old formula paid from newer days.
 
+The named cause is a single event, and it has two known limits. To see what makes up the difference,
+use `--explain`.
+
+- **A cut in hours can be named for what a vacation did,** if earnings differ in that month as well as
+  what expired. With the sample policy, someone is hired on 2025-01-01 at 40 hours, goes to 20 and
+  takes 120 on 2026-02-01, and goes to 24 on 2026-03-16. The cause is the cut to 20, though its cap
+  took nothing.
+- **The return from a leave is named for someone who is already at the cap,** and not higher hours on
+  the leave's first day. The leave costs them nothing, and the balances part once they're back and
+  earning under the higher cap.
+
 ## What's proved
 
 The proofs start from the events that were read from the file and the old module's answers, and stop
