@@ -1,4 +1,6 @@
+import time { YearMonth }
 import ./careers { Career }
+import ./ledger { Totals }
 import ./old { Old }
 import ./policy { Tier }
 import ./samples { date, history_of, on, sample_policy }
@@ -383,7 +385,7 @@ test "where only what expired differs, a vacation that left it different is name
   // It would have differed had nothing happened after that vacation's month.
   day = last_day_of(found.month, career)
   events = old.timeline(career.history(), found.cause.date.year_month().last_day())
-  expect differing_figures(replay(events, policy, day)).has("expired")
+  expect differing_figures(cause.replay(events, policy, day)).has("expired")
 }
 
 fn differing_figures(month: Both) -> List<Text> {

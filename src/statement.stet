@@ -2,7 +2,8 @@
 import printf
 import time { Date }
 import unicode
-import ./comparison { Both, Comparison, Parting }
+import ./cause { Both, Parting }
+import ./comparison { Comparison }
 import ./explanation { Explanation, Reason }
 import ./history { Change }
 import ./hours
