@@ -1,139 +1,116 @@
 // Finds the month in which the balances first part, and the event that parted them.
 part proofs/cause
 
-import time { Date, YearMonth }
+import time { Date }
 import ./accrual { daily_parts }
 import ./history { Event, is_career, is_timeline }
-import ./ledger { Totals, last_month, parts_per_minute }
+import ./ledger { Totals, parts_per_minute }
+import ./monthly { Both, Figures, Month, are_figures_of }
 import ./old
 import ./periods { Terms }
 import ./policy { Policy }
 
-// The same figures, by each formula.
-pub data Both { by_old: Totals, by_new: Totals }
+pub data Parting { month: Month, cause: Event }
 
-// `figures` has what happened in that month alone, and the balances at its end.
-pub data Parting { month: YearMonth, cause: Event, figures: Both }
+// `months` has each month from the hire on.
+pub fn find_parting(events: [Event], policy: Policy, months: [Month]) -> Parting? {
+  proved require is_career(events) and every month in months { events[0].date <= month.last }
 
-pub fn find_parting(
-  events: [Event],
-  policy: Policy,
-  as_of: Date,
-  by_old: [Totals],
-  by_new: [Totals],
-) -> Parting? {
-  proved require is_timeline(events, as_of)
+  claim if succeeds and result is none {
+    every month in months { not month.is_apart() }
+  }
 
-  claim if succeeds { is_first_parting(result, events, by_old, by_new) }
+  claim if succeeds and result is some(parting) {
+    months.first_where(month => month.is_apart()) == parting.month
+  }
+
+  claim if succeeds and result is some(parting) {
+    events.has(parting.cause) and parting.cause.date <= parting.month.last
+  }
+
   claim if succeeds and result is some(parting) {
     not blames_a_change_for_leave(parting, events) and not blames_a_change_for_expiry(parting)
   }
 
-  claim if succeeds and result is some(parting) and parting.figures.differ_by_rounding() {
+  claim if succeeds and result is some(parting) and differ_by_rounding(parting.month) {
     parting.cause.date.day != 1 and parting.cause.change is not :hired(_) | :vacation(_)
   }
 
-  claim if succeeds and result is some(parting) and not parting.figures.differ_by_rounding() {
-    any find_first_cause(timeline, rules, day, figures) returned at {
+  claim if succeeds and result is some(parting) and not differ_by_rounding(parting.month) {
+    any find_first_cause(timeline, rules, month) returned at {
       timeline == events
         and rules == policy
-        and figures == parting.figures
-        and day
-          == (if parting.month == as_of.year_month() { as_of } else { parting.month.last_day() })
+        and month == parting.month
         and events.get(at) is some(found)
         and (parting.cause == found or stands_in_for(found, parting))
     }
   }
 
-  at = try first_difference(by_old, by_new)
-  month = events[0].date.year_month().plus_months(at) else panic("it's no later than as_of")
-  figures = last_month_of(by_old[..at + 1], by_new[..at + 1])
-  last_day = if month == as_of.year_month() { as_of } else { month.last_day() }
-  found = if figures.differ_by_rounding() {
-    find_origin(events, policy, last_day)
+  at = try months.find_where(month => month.is_apart())
+  month = months[at]
+  found = if differ_by_rounding(month) {
+    find_origin(events, policy, month.last)
   } else {
-    find_first_cause(events, policy, last_day, figures)
+    find_first_cause(events, policy, month)
   }
 
-  cause = if figures.differ_only_in_expiry() and events[found].change is not :vacation(_) {
-    find_vacation(events, policy, month, by_old, by_new) else fail old.BadAnswer.unexplained
+  cause = if differ_only_in_expiry(month) and events[found].change is not :vacation(_) {
+    find_vacation(events, policy, months[..at + 1]) else fail old.BadAnswer.unexplained
   } else {
-    prefer_leave(events[found], events, policy, last_day, figures)
+    prefer_leave(events[found], events, policy, month)
   }
 
-  Parting { month, cause, figures }
+  Parting { month, cause }
 }
 
 // Both searches take a day's events one at a time, so they can stop at new hours or an anniversary
 // that nobody worked under, because a leave began on the same day. Such a change only counts
 // through the cap that it sets, which the old formula applies from a 1st.
-fn prefer_leave(
-  found: Event,
-  events: [Event],
-  policy: Policy,
-  last_day: Date,
-  actual: Both,
-) -> Event {
-  proved require is_career(events) and events[0].date <= last_day
+fn prefer_leave(found: Event, events: [Event], policy: Policy, actual: Month) -> Event {
+  proved require is_career(events) and events[0].date <= actual.last
 
   leave = Event { date: found.date, change: :leave }
   if found.change is not :hours(_) | :anniversary(_) or not events.has(leave) { return found }
-  if actual.differ_by_rounding() { return leave }
-  if found.date <= last_day.year_month().first_day() { return found }
+  if differ_by_rounding(actual) { return leave }
+  if found.date <= actual.year_month().first_day() { return found }
 
   // After a return in the same month, a higher cap can let the new balance pass the old one. That's
   // the cause if the earlier cap would have hidden what the leave cost.
-  if not actual.gains_by_the_cap() { return leave }
+  if not gains_by_the_cap(actual) { return leave }
   unchanged = events.filter(event => {
-    event.date <= last_day
+    event.date <= actual.last
       and not (event.date == found.date and event.change is :hours(_) | :anniversary(_))
   })
 
-  replayed = replay(unchanged, policy, last_day)
-  if replayed.by_old.remaining == replayed.by_new.remaining { found } else { leave }
+  if replay(unchanged, policy, actual.last).is_apart() { leave } else { found }
 }
 
-fn first_difference(by_old: [Totals], by_new: [Totals]) -> Size? {
-  require by_old.size == by_new.size
-
-  claim if result is some(at) {
-    at < by_old.size and by_old[at].remaining != by_new[at].remaining
-  }
-
-  claim every at in 0..(result else by_old.size) { by_old[at].remaining == by_new[at].remaining }
-
-  for at, totals in by_old {
-    if totals.remaining != by_new[at].remaining { return at }
-  }
-
-  none
-}
-
-// Finds the cause as of `last_day`. The cap may hide an earlier cause from that search, as when it
-// would have taken what a leave cost, but for a later vacation. So for as long as the balances were
-// already apart on the eve of the cause, this looks for the cause as of that day instead.
-fn find_first_cause(events: [Event], policy: Policy, last_day: Date, actual: Both) -> Size {
+// Finds the cause as of the month's end. The cap may hide an earlier cause from that search, as
+// when it would have taken what a leave cost, but for a later vacation. So for as long as the
+// balances were already apart on the eve of the cause, this looks for the cause as of that day
+// instead.
+fn find_first_cause(events: [Event], policy: Policy, actual: Month) -> Size {
   proved require is_career(events)
 
   claim if succeeds {
-    result < events.size and (result == 0 or events[result].date <= last_day)
+    result < events.size and (result == 0 or events[result].date <= actual.last)
   }
 
   // It's the cause as of some day of that month.
   claim if succeeds {
-    any find_cause(timeline, rules, day, figures) returned at {
+    any find_cause(timeline, rules, day, month) returned at {
       timeline == events
         and rules == policy
-        and figures == actual
-        and day.year_month() == last_day.year_month()
-        and day <= last_day
+        and month == actual
+        and day.year_month() == actual.year_month()
+        and day <= actual.last
         and at == result
     }
   }
 
-  var day = last_day
+  var day = actual.last
   loop {
-    invariant day.year_month() == last_day.year_month() and day <= last_day
+    invariant day.year_month() == actual.year_month() and day <= actual.last
 
     at = find_cause(events, policy, day, actual)
     date = events[at].date
@@ -150,7 +127,7 @@ fn find_first_cause(events: [Event], policy: Policy, last_day: Date, actual: Bot
 // Replays the history up to `last_day` without its latest events, leaving out one more each time,
 // until that month's balances agree, or the figures that differ in it do. The last event to go is
 // the cause. This passes over events that both formulas treat alike. Returns the cause's position.
-fn find_cause(events: [Event], policy: Policy, last_day: Date, actual: Both) -> Size {
+fn find_cause(events: [Event], policy: Policy, last_day: Date, actual: Month) -> Size {
   proved require is_career(events)
 
   claim if succeeds {
@@ -165,7 +142,8 @@ fn find_cause(events: [Event], policy: Policy, last_day: Date, actual: Both) -> 
   claim if succeeds {
     every count in result + 1..events.size {
       events[count].date > last_day or any replay(kept, _, _) returned replayed {
-        kept.size == count and replayed.by_old.remaining != replayed.by_new.remaining
+        kept.size == count
+          and replayed.figures.by_old.remaining != replayed.figures.by_new.remaining
       }
     }
   }
@@ -174,7 +152,7 @@ fn find_cause(events: [Event], policy: Policy, last_day: Date, actual: Both) -> 
   claim if succeeds and result > 0 {
     any replay(kept, _, _) returned replayed {
       kept.size == result
-        and (not actual.shares_a_difference(replayed) or replayed.differ_by_rounding())
+        and (not share_a_difference(actual, replayed) or differ_by_rounding(replayed))
     }
   }
 
@@ -187,22 +165,22 @@ fn find_cause(events: [Event], policy: Policy, last_day: Date, actual: Both) -> 
 
 // Says that these events alone part the balances on `day`, in a way that they really part. A minute
 // from an earlier month's rounding doesn't count, since it can't explain anything more.
-fn shows_the_difference(events: [Event], policy: Policy, day: Date, actual: Both) -> Bool {
+fn shows_the_difference(events: [Event], policy: Policy, day: Date, actual: Month) -> Bool {
   proved require is_timeline(events, day)
 
   replayed = replay(events, policy, day)
-  is_carried_over = replayed.differ_by_rounding()
+  is_carried_over = differ_by_rounding(replayed)
     and events[find_origin(events, policy, day)].date.year_month() != day.year_month()
-  actual.shares_a_difference(replayed) and not is_carried_over
+  share_a_difference(actual, replayed) and not is_carried_over
 }
 
-// Returns the figures for the month that ends on `last_day`, by each formula.
-pub fn replay(events: [Event], policy: Policy, last_day: Date) -> Both {
+// Runs both formulas on these events, and returns the month that ends on `last_day`.
+pub fn replay(events: [Event], policy: Policy, last_day: Date) -> Month {
   proved require is_timeline(events, last_day)
 
   claim if succeeds
       and accrual.accrue(periods.cut(events, policy, last_day), events, policy) returns accrued {
-    are_figures_of(result.by_new, accrued.months, accrued.months.size - 1)
+    are_figures_of(result.figures.by_new, accrued.months, accrued.months.size - 1)
   }
 
   claim if succeeds {
@@ -210,49 +188,50 @@ pub fn replay(events: [Event], policy: Policy, last_day: Date) -> Both {
       timeline == events
         and rules == policy
         and day == last_day
-        and are_figures_of(result.by_old, months, months.size - 1)
+        and are_figures_of(result.figures.by_old, months, months.size - 1)
     }
   }
 
-  last_month_of(
-    old.monthly_totals(events, policy, last_day),
-    accrual.accrue(periods.cut(events, policy, last_day), events, policy).months,
-  )
+  running = Both {
+    by_old: old.monthly_totals(events, policy, last_day),
+    by_new: accrual.accrue(periods.cut(events, policy, last_day), events, policy).months,
+  }
+
+  monthly.last(running, events[0].date, last_day)
 }
 
 // A replay can differ where the real history doesn't, as when it leaves out the vacation that used
 // up the carryover. Only the figures that really differ count.
-fn Both.shares_a_difference(self, other: Both) -> Bool {
+fn share_a_difference(actual: Month, replayed: Month) -> Bool {
   // Figures can differ and cancel out, as when a leave only costs what the cap would have taken.
-  if other.by_old.remaining == other.by_new.remaining { return false }
+  if not replayed.is_apart() { return false }
 
-  differs_in(self, other, totals => totals.earned)
-    or differs_in(self, other, totals => totals.expired)
-    or differs_in(self, other, totals => totals.lost_to_cap)
+  differs_in(actual, replayed, figures => figures.earned)
+    or differs_in(actual, replayed, figures => figures.expired)
+    or differs_in(actual, replayed, figures => figures.lost_to_cap)
 }
 
 // Says that the balances are one minute apart, and that it's a minute of earnings.
-fn Both.differ_by_rounding(self) -> Bool {
-  gap = @by_new.remaining - @by_old.remaining
-  gap.abs() == 1 and @by_new.earned - @by_old.earned == gap
+fn differ_by_rounding(month: Month) -> Bool {
+  Both { by_old, by_new } = month.figures
+  month.gap().abs() == 1 and by_new.earned - by_old.earned == month.gap()
 }
 
-fn Both.differ_only_in_expiry(self) -> Bool {
-  @by_old.expired != @by_new.expired
-    and @by_old.earned == @by_new.earned
-    and @by_old.lost_to_cap == @by_new.lost_to_cap
+fn differ_only_in_expiry(month: Month) -> Bool {
+  Both { by_old, by_new } = month.figures
+  by_old.expired != by_new.expired
+    and by_old.earned == by_new.earned
+    and by_old.lost_to_cap == by_new.lost_to_cap
 }
 
-fn Both.gains_by_the_cap(self) -> Bool {
-  @by_new.remaining > @by_old.remaining and @by_new.lost_to_cap < @by_old.lost_to_cap
+fn gains_by_the_cap(month: Month) -> Bool {
+  Both { by_old, by_new } = month.figures
+  by_new.remaining > by_old.remaining and by_new.lost_to_cap < by_old.lost_to_cap
 }
 
-fn differs_in(a: Both, b: Both, figure: fn(Totals) -> Int) -> Bool {
-  figure(a.by_old) != figure(a.by_new) and figure(b.by_old) != figure(b.by_new)
-}
-
-fn last_month_of(by_old: [Totals], by_new: [Totals]) -> Both {
-  Both { by_old: last_month(by_old), by_new: last_month(by_new) }
+fn differs_in(a: Month, b: Month, figure: fn(Figures) -> Int) -> Bool {
+  figure(a.figures.by_old) != figure(a.figures.by_new)
+    and figure(b.figures.by_old) != figure(b.figures.by_new)
 }
 
 // Traces a minute of difference in earnings to the event that it came from.
@@ -301,32 +280,28 @@ fn find_origin(events: [Event], policy: Policy, last_day: Date) -> Size {
 // history that stops early, the old formula's cap may take the carryover instead.
 //
 // Returns the first vacation that the old formula could pay from newer days than those that expire
-// in `month`. The totals are those of each month since the hire.
-fn find_vacation(
-  events: [Event],
-  policy: Policy,
-  month: YearMonth,
-  by_old: [Totals],
-  by_new: [Totals],
-) -> Event? {
-  hired = events[0].date.year_month()
-  var year = try policy.year_expiring(month)
+// in the last of these months. They begin with the hire's.
+fn find_vacation(events: [Event], policy: Policy, months: [Month]) -> Event? {
+  parted = months[months.size - 1]
+  var year = try policy.year_expiring(parted.year_month())
 
   // An older year may have expired differently since that one ended, and left the balances equal
   // because a leave cost as much. The difference then goes back to that older year's days.
-  for at, earlier in reverse hired.through(month) {
-    if earlier.year <= year { break }
-    if last_month(by_old[..at + 1]).expired != last_month(by_new[..at + 1]).expired {
-      year = try policy.year_expiring(earlier)
+  for month in reverse months {
+    if month.last.year <= year { break }
+    if month.figures.by_old.expired != month.figures.by_new.expired {
+      year = try policy.year_expiring(month.year_month())
     }
   }
 
-  at_year_end = credited(try by_new.get(hired.months_until(YearMonth { year, month: 12 })))
+  if year < months[0].first.year { return none }  // The employee has no days from that year.
+
+  // There are newer days from the first later month in which the cap didn't take all the earnings.
+  newer = try months.first_where(month => {
+    month.first.year > year and month.figures.by_new.earned > month.figures.by_new.lost_to_cap
+  })
+
   events.first_where(event => {
-    event.change is :vacation(_)
-      and event.date <= month.last_day()
-      and credited(by_new[hired.months_until(event.date.year_month())]) > at_year_end
+    event.change is :vacation(_) and newer.first <= event.date <= parted.last
   })
 }
-
-fn credited(totals: Totals) -> Int { totals.earned - totals.lost_to_cap }

@@ -1,12 +1,11 @@
 // Runs both formulas on one history, and gathers what a statement says about them.
 import time { Date }
 import ./accrual
-import ./cause {
-  Both, Parting, blames_a_change_for_expiry, blames_a_change_for_leave, is_first_parting,
-}
+import ./cause { Parting, blames_a_change_for_expiry, blames_a_change_for_leave, is_first_parting }
 import ./explanation { Explanation }
 import ./history { Event, History, is_timeline }
-import ./ledger { Lot, adds_up }
+import ./ledger { Lot, Totals, adds_up }
+import ./monthly { Both }
 import ./old
 import ./periods { Period }
 import ./policy { Policy }
@@ -14,7 +13,7 @@ import ./policy { Policy }
 pub data Comparison {
   employee: Text,
   periods: List<Period>,
-  totals: Both,
+  totals: Both<Totals>,
   carried: List<Lot>,
   parting: Parting?,
   explanation: Explanation?,  // There's one if it was asked for.
@@ -80,22 +79,18 @@ fn compare_timeline(
 
   cut = periods.cut(events, policy, as_of)
   accrued = accrual.accrue(cut, events, policy)
-  old_months = old.monthly_totals(events, policy, as_of)
-  parting = cause.find_parting(events, policy, as_of, old_months, accrued.months)
+  running = Both { by_old: old.monthly_totals(events, policy, as_of), by_new: accrued.months }
+  months = monthly.all(running, events[0].date, as_of)
   Comparison {
     employee,
     periods: cut,
     totals: Both {
-      by_old: old_months[old_months.size - 1],
-      by_new: accrued.months[accrued.months.size - 1],
+      by_old: running.by_old[months.size - 1],
+      by_new: running.by_new[months.size - 1],
     },
     carried: accrued.ledger.carried,
-    parting,
-    explanation: if explain {
-      explanation.explain(cut, policy, old_months, accrued.months)
-    } else {
-      none
-    },
+    parting: cause.find_parting(events, policy, months),
+    explanation: if explain { explanation.explain(cut, policy, months) } else { none },
   }
 }
 

@@ -1,6 +1,6 @@
 import time { YearMonth }
 import ./careers { Career }
-import ./ledger { Totals }
+import ./monthly { Figures }
 import ./old { Old }
 import ./policy { Tier }
 import ./samples { date, history_of, on, sample_policy }
@@ -16,7 +16,7 @@ fn compared(rows: [Str], as_of: Str) -> Comparison {
 
 // Returns the month in which the balances part, and the cause.
 fn parting(rows: [Str], as_of: Str = "2026-12-31") -> (Text, Event)? {
-  compared(rows, as_of).parting.map(found => ("{found.month}", found.cause))
+  compared(rows, as_of).parting.map(found => ("{found.month.year_month()}", found.cause))
 }
 
 test "the formulas agree about anyone who was only hired, within the first tier" (career: Career) {
@@ -45,10 +45,10 @@ test "a change of hours is named, and not the harmless events around it" {
   ]
   expect parting(rows) == ("2023-06", on("2023-06-16", :hours(1200)))
 
-  figures = compared(rows, "2023-12-31").parting?.figures else panic("they part")
+  figures = compared(rows, "2023-12-31").parting?.month.figures else panic("they part")
   expect figures.by_old
-    == Totals { earned: 960, taken: 720, expired: 0, lost_to_cap: 0, remaining: 5040 }
-  expect figures.by_new == Totals { ..figures.by_old, earned: 720, remaining: 4800 }
+    == Figures { earned: 960, taken: 720, expired: 0, lost_to_cap: 0, remaining: 5040 }
+  expect figures.by_new == Figures { ..figures.by_old, earned: 720, remaining: 4800 }
 }
 
 test "of a leave's start and end, the first to fall inside a month is named" {
@@ -210,7 +210,8 @@ test "a vacation is named for what expired, even if a leave hid its effect for a
   policy = Policy { tiers: [tier], carryover_months: 18 }
   found = compare(history_of(rows[..each(4, 5)]), policy, date("2026-06-30")).parting
     else panic("they part")
-  expect "{found.month}" == "2026-06" and differing_figures(found.figures) == ["expired"]
+  expect "{found.month.year_month()}" == "2026-06"
+    and differing_figures(found.month.figures) == ["expired"]
   expect found.cause == on("2024-02-05", :vacation(480))
 }
 
@@ -221,7 +222,7 @@ test "the old module is refused if only what expired differs, and no vacation co
   expect compared([hire], "2023-01-31") fails old.BadAnswer.unexplained
 }
 
-fn by_month(timeline: [Event], policy: Policy, day: Date) -> List<Both> {
+fn by_month(timeline: [Event], policy: Policy, day: Date) -> List<Both<Totals>> {
   events = timeline.filter(event => event.date <= day)
   by_new = accrual.accrue(periods.cut(events, policy, day), events, policy).months
   by_old = old.monthly_totals(events, policy, day)
@@ -249,7 +250,7 @@ fn last_day_of(month: YearMonth, career: Career) -> Date {
   if month == career.as_of().year_month() { career.as_of() } else { month.last_day() }
 }
 
-fn is_a_minute_of_earnings(month: Both) -> Bool {
+fn is_a_minute_of_earnings(month: Both<Figures>) -> Bool {
   gaps =
     (month.by_new.earned - month.by_old.earned, month.by_new.remaining - month.by_old.remaining)
   gaps == (1, 1) or gaps == (-1, -1)
@@ -275,8 +276,8 @@ fn timeline_around(cause: Event, career: Career, day: Date) -> List<Event> {
 // This judges by what would have become of the balances, as an employee would.
 fn check_cause(career: Career, policy: Policy) {
   found = compare(career.history(), policy, career.as_of()).parting else return
-  if is_a_minute_of_earnings(found.figures) { return }  // The test of earnings covers these.
-  day = last_day_of(found.month, career)
+  if is_a_minute_of_earnings(found.month.figures) { return }  // The test of earnings covers these.
+  day = last_day_of(found.month.year_month(), career)
   events = timeline_around(found.cause, career, day)
   first = events.find(found.cause) else panic("the cause happened by the end of that month")
   end = first + events.count(event => event == found.cause)  // A row may be repeated.
@@ -286,7 +287,9 @@ fn check_cause(career: Career, policy: Policy) {
   var days: List<Date> = [day]
   for event in events.filter(each => each.date > found.cause.date) {
     eve = careers.later(event.date, -1)
-    if eve.year_month() == found.month and gaps(events, policy, eve).last() != 0 { days.push(eve) }
+    if eve.year_month() == found.month.year_month() and gaps(events, policy, eve).last() != 0 {
+      days.push(eve)
+    }
   }
 
   // Stop the history at that event, or at any later one. One of those days closes on two balances
@@ -301,7 +304,7 @@ fn check_cause(career: Career, policy: Policy) {
   }
 
   // Or else it cost minutes that the cap would have taken in its place, but really didn't.
-  Both { by_old, by_new } = found.figures
+  Both { by_old, by_new } = found.month.figures
   expect has_mattered
     or (by_old.lost_to_cap == by_new.lost_to_cap
       and gaps_apart_from_the_cap(events, policy, day)
@@ -314,7 +317,7 @@ fn check_cause(career: Career, policy: Policy) {
     before = gaps(events[..first], policy, day)
     expect before.find_where(gap => gap != 0) != before.size - 1
       or (before[before.size - 1].abs() == 1
-        and carries_a_fraction(events[..first], policy, found.month))
+        and carries_a_fraction(events[..first], policy, found.month.year_month()))
   }
 }
 
@@ -333,17 +336,17 @@ test "a statement from the day before the cause doesn't show that difference yet
   found = compare(career.history(), career.policy(), career.as_of()).parting else return
   eve = careers.later(found.cause.date, -1)
   if eve < career.hired() { return }
-  if is_a_minute_of_earnings(found.figures) { return }
+  if is_a_minute_of_earnings(found.month.figures) { return }
 
   var already = List<Text>()
   if compare(career.history(), career.policy(), eve).parting is some(earlier)
-      and earlier.month == found.month
-      and not is_a_minute_of_earnings(earlier.figures) {
-    already = differing_figures(earlier.figures)
+      and earlier.month.year_month() == found.month.year_month()
+      and not is_a_minute_of_earnings(earlier.month.figures) {
+    already = differing_figures(earlier.month.figures)
   }
 
   // The balances may have been apart for another reason, which was undone by the month's end.
-  expect not differing_figures(found.figures).any(name => already.has(name))
+  expect not differing_figures(found.month.figures).any(name => already.has(name))
 }
 
 // Nobody earns anything on terms that begin with a leave, so all that they can do is set a cap.
@@ -351,14 +354,14 @@ test "a change on a leave's first day is named only for the cap that it sets" (s
   career = careers.leaving_on_a_change(seed)
   found = compare(career.history(), career.policy(), career.as_of()).parting else return
   leave = Event { date: found.cause.date, change: :leave }
-  day = last_day_of(found.month, career)
+  day = last_day_of(found.month.year_month(), career)
   events = old.timeline(career.history(), day)
   if found.cause == leave or not events.has(leave) { return }
 
   // The new balance may have risen above the earlier cap, where it would otherwise have stopped.
-  Both { by_old, by_new } = found.figures
+  Both { by_old, by_new } = found.month.figures
   if by_new.remaining > by_old.remaining
-      and leave.date.year_month() == found.month
+      and leave.date.year_month() == found.month.year_month()
       and leave.date.day != 1 {
     unchanged = events.filter(event => event.date != leave.date or event == leave)
     expect by_old.lost_to_cap > 0 and gaps(unchanged, career.policy(), day).last() == 0
@@ -379,16 +382,16 @@ test "where only what expired differs, a vacation that left it different is name
   career = careers.changing_before_expiry(seed)
   policy = career.policy()
   found = compare(career.history(), policy, career.as_of()).parting else return
-  if differing_figures(found.figures) != ["expired"] { return }
+  if differing_figures(found.month.figures) != ["expired"] { return }
   expect found.cause.change is :vacation(_)
 
   // It would have differed had nothing happened after that vacation's month.
-  day = last_day_of(found.month, career)
+  day = last_day_of(found.month.year_month(), career)
   events = old.timeline(career.history(), found.cause.date.year_month().last_day())
-  expect differing_figures(cause.replay(events, policy, day)).has("expired")
+  expect differing_figures(cause.replay(events, policy, day).figures).has("expired")
 }
 
-fn differing_figures(month: Both) -> List<Text> {
+fn differing_figures(month: Both<Figures>) -> List<Text> {
   var names = List<Text>()
   if month.by_old.earned != month.by_new.earned { names.push("earned") }
   if month.by_old.expired != month.by_new.expired { names.push("expired") }
@@ -427,12 +430,12 @@ test "where only the earnings differ, the event that's named is one that account
   career = any_career(drawn, seed)
   policy = career.policy()
   found = compare(career.history(), policy, career.as_of()).parting else return
-  Both { by_old, by_new } = found.figures
+  Both { by_old, by_new } = found.month.figures
   if by_old.expired + by_old.lost_to_cap != by_new.expired + by_new.lost_to_cap { return }
 
   // Earlier months can only leave a part of a minute behind.
   if (by_new.earned - by_old.earned).abs() > 1 {
-    expect found.cause.date.year_month() == found.month
+    expect found.cause.date.year_month() == found.month.year_month()
     return
   }
 
@@ -444,7 +447,8 @@ test "where only the earnings differ, the event that's named is one that account
   without_it = exact_lead(events[..first], policy, day)
   expect without_it % shares_per_minute == 0
   expect exact_lead(events[..first + 1], policy, day) != without_it
-  for later in month.through(found.month).filter(each => each != found.month) {
+  for later in month.through(found.month.year_month())
+      .filter(each => each != found.month.year_month()) {
     expect exact_lead(events, policy, later.last_day()) % shares_per_minute != 0
   }
 }
@@ -558,7 +562,7 @@ test "the month is the first at whose end a run would show two balances" (career
     totals.by_old.remaining != totals.by_new.remaining
   })
 
-  expect compare(history, career.policy(), career.as_of()).parting?.month == expected
+  expect compare(history, career.policy(), career.as_of()).parting?.month.year_month() == expected
 }
 
 test "a row that repeats the terms in force changes nothing" (career: Career, days_in: u16) {

@@ -1,9 +1,10 @@
 // Breaks the difference between an employee's two balances into lines, month by month. It works
-// from the periods and the monthly totals, so neither formula is run again.
+// from the periods and each month's figures, so neither formula is run again.
 import time { Date, DayNumber }
 import ./accrual { daily_parts }
 import ./diary
-import ./ledger { Totals, last_month, parts_per_minute }
+import ./ledger { parts_per_minute }
+import ./monthly { Both, Month }
 import ./old { BadAnswer }
 import ./periods { Period, Terms }
 import ./policy { Policy }
@@ -90,18 +91,10 @@ proof fn categories_cover(lines: [Line]) {
       + share_of(:expiry, lines)
 }
 
-// `by_old` and `by_new` are the running totals for each month of the periods.
-pub fn explain(
-  periods: [Period],
-  policy: Policy,
-  by_old: [Totals],
-  by_new: [Totals],
-) -> Explanation {
-  claim if succeeds {
-    result.accounts_for(
-      by_new[by_new.size - 1].remaining - by_old[by_old.size - 1].remaining,
-      periods.size,
-    )
+// `months` has each month of the periods.
+pub fn explain(periods: [Period], policy: Policy, months: [Month]) -> Explanation {
+  claim if succeeds and months.last() is some(Month { figures, .. }) {
+    result.accounts_for(figures.by_new.remaining - figures.by_old.remaining, periods.size)
   }
 
   claim if succeeds {
@@ -114,21 +107,19 @@ pub fn explain(
   }
 
   claim if succeeds {
-    (result.agreed_on is none)
-      == every at, totals in by_old { totals.remaining != by_new[at].remaining }
+    (result.agreed_on is none) == every month in months {
+      month.figures.by_old.remaining != month.figures.by_new.remaining
+    }
   }
 
-  agreed = months_to_last_agreement(by_old, by_new)
+  last_agreed = months.find_last_where(month => not month.is_apart())
   var lines = List<Line>()
-  for at in agreed..by_old.size {
-    (first, last) = days_of_month(periods, at)
-    lines.append(earning_lines(periods, first, last))
-    lines.append(
-      loss_lines(policy, first, last, last_month(by_old[..at + 1]), last_month(by_new[..at + 1]))
-    )
+  for month in months[if last_agreed is some(at) { at + 1 } else { 0 }..] {
+    lines.append(earning_lines(periods, month))
+    lines.append(loss_lines(policy, month))
   }
 
-  in_all = by_new[by_new.size - 1].remaining - by_old[by_old.size - 1].remaining
+  in_all = months[months.size - 1].gap()
   rounding = in_all - lines.sum(line => line.change())
 
   // The first period has no line of earnings, and each other has at most one, which is off by less
@@ -136,7 +127,7 @@ pub fn explain(
   // than this is left over only if the old module doesn't earn as `earning_lines` supposes.
   if rounding.abs() > periods.size { fail BadAnswer.unexplained }
 
-  agreed_on = if agreed > 0 { days_of_month(periods, agreed - 1).1 } else { none }
+  agreed_on = last_agreed.map(at => months[at].last)
   Explanation { agreed_on, lines: without_canceling_pairs(lines), rounding, in_all }
 }
 
@@ -243,34 +234,11 @@ proof fn gaps_add_nothing(category: Category, shown: [Line?]) {
   if shown.size > 0 { gaps_add_nothing(category, shown[..shown.size - 1]) }
 }
 
-// Counts the months up to and including the last that closed on equal balances.
-fn months_to_last_agreement(by_old: [Totals], by_new: [Totals]) -> Size {
-  require by_old.size == by_new.size
-
-  claim result <= by_old.size
-  claim result == 0 or by_old[result - 1].remaining == by_new[result - 1].remaining
-  claim every at in result..by_old.size { by_old[at].remaining != by_new[at].remaining }
-
-  for at in reverse 0..by_old.size {
-    if by_old[at].remaining == by_new[at].remaining { return at + 1 }
-  }
-
-  0
-}
-
-// Returns the first and last day that the periods have in a month. The month of the hire is 0.
-fn days_of_month(periods: [Period], at: Size) -> (Date, Date) {
-  hired = Date.from_day_number(periods[0].first)
-  as_of = Date.from_day_number(periods[periods.size - 1].last)
-  month = hired.year_month().plus_months(at) else panic("it's no later than as_of")
-  (max(month.first_day(), hired), min(month.last_day(), as_of))
-}
-
-// The old formula earns for the whole month on the terms of its `first` day.
-fn earning_lines(periods: [Period], first: Date, last: Date) -> List<Line> {
-  parts = parts_within(periods, first.day_number(), last.day_number())
+// The old formula earns for the whole month on the terms of its first day.
+fn earning_lines(periods: [Period], month: Month) -> List<Line> {
+  parts = parts_within(periods, month.first.day_number(), month.last.day_number())
   opening = parts[0].terms
-  month_length = time.days_in_month(first.year, first.month)
+  month_length = time.days_in_month(month.first.year, month.first.month)
   parts.filter_map(part => {
     line = Line {
       first: Date.from_day_number(part.first),
@@ -324,19 +292,13 @@ fn nearest_minute(parts: Int) -> Int {
   (parts + parts_per_minute / 2) / parts_per_minute
 }
 
-// `by_old` and `by_new` are this month's own figures.
-fn loss_lines(
-  policy: Policy,
-  first: Date,
-  last: Date,
-  by_old: Totals,
-  by_new: Totals,
-) -> List<Line> {
+fn loss_lines(policy: Policy, month: Month) -> List<Line> {
   // None of what was lost is left to the rounding line.
-  claim if succeeds {
+  claim if succeeds and month.figures is Both { by_old, by_new } {
     sum_of(result) == by_old.lost_to_cap + by_old.expired - by_new.lost_to_cap - by_new.expired
   }
 
+  Month { first, last, figures: Both { by_old, by_new } } = month
   var lines = List<Line>()
   if by_old.lost_to_cap != by_new.lost_to_cap {
     lines.push(Line {
@@ -349,8 +311,8 @@ fn loss_lines(
   }
 
   if by_old.expired != by_new.expired {
-    year = policy.year_expiring(last.year_month()) else fail BadAnswer.unexplained
-    if last != last.year_month().last_day() { fail BadAnswer.unexplained }
+    year = policy.year_expiring(month.year_month()) else fail BadAnswer.unexplained
+    if last != month.year_month().last_day() { fail BadAnswer.unexplained }
     lines.push(Line {
       first: last,
       last,

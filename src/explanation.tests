@@ -1,6 +1,7 @@
 import random
 import ./careers { Career }
 import ./comparison { Comparison }
+import ./ledger { Totals }
 import ./models
 import ./policy { Tier }
 import ./samples { date, history_of, sample_policy }
@@ -89,7 +90,9 @@ test "figures that the old formula wouldn't give aren't passed off as rounding" 
     Totals { ..usual, expired: 1, remaining: 959 },
   )
   cut = comparison.compare(history_of([hire]), sample_policy(), date("2023-01-31")).periods
-  expect explain(cut, sample_policy(), [odd], [usual]) fails BadAnswer.unexplained
+  running = Both<List<Totals>> { by_old: [odd], by_new: [usual] }
+  months = monthly.all(running, date("2023-01-01"), date("2023-01-31"))
+  expect explain(cut, sample_policy(), months) fails BadAnswer.unexplained
 }
 
 fn mainly_of(changes: [(Reason, Int, Int)], rounding: Int = 0) -> Category {

@@ -17,19 +17,6 @@ pub spec fn adds_up(totals: Totals) -> Bool {
   totals.earned == totals.taken + totals.expired + totals.lost_to_cap + totals.remaining
 }
 
-// Turns running totals into the last month's own figures.
-pub fn last_month(months: [Totals]) -> Totals {
-  end = months[months.size - 1]
-  start = months.get(months.size - 2) else return end
-  Totals {
-    earned: end.earned - start.earned,
-    taken: end.taken - start.taken,
-    expired: end.expired - start.expired,
-    lost_to_cap: end.lost_to_cap - start.lost_to_cap,
-    remaining: end.remaining,
-  }
-}
-
 pub type Ledger {
   pub readonly carried: List<Lot> = [],
   pub readonly this_year: Int = 0,    // This is below zero while an advance is owed.

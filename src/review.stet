@@ -34,7 +34,7 @@ pub fn write(comparisons: [Comparison]) -> Text {
       hours.show(each.totals.by_old.remaining),
       hours.show(each.totals.by_new.remaining),
       hours.show(fall(each)),
-      "{parting.month}",
+      "{parting.month.year_month()}",
     ]
 
     if each.explanation is some(explained) { row.push(explained.mainly().name) }

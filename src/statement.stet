@@ -2,11 +2,13 @@
 import printf
 import time { Date }
 import unicode
-import ./cause { Both, Parting }
+import ./cause { Parting }
 import ./comparison { Comparison }
 import ./explanation { Explanation, Reason }
 import ./history { Change }
 import ./hours
+import ./ledger { Totals }
+import ./monthly { Both, Figures }
 import ./periods { Period }
 import ./policy { Policy }
 
@@ -14,7 +16,7 @@ pub fn write(compared: Comparison, policy: Policy, as_of: Date) -> Text {
   var paragraphs: List<Text> = [
     "== {printf.replace_control_chars(compared.employee)}: vacation to the end of {as_of} ==\n",
     periods_table(compared.periods),
-    figures_table("Since the hire", compared.totals),
+    totals_table(compared.totals),
     verdict(compared.totals) + carryover(compared, policy),
     if compared.parting is some(parting) {
       parting_section(parting)
@@ -43,25 +45,30 @@ fn periods_table(periods: [Period]) -> Text {
   unicode.format_table(rows, [:left, :left, :right, :right, :right])
 }
 
-fn figures_table(title: Str, figures: Both) -> Text {
-  Both { by_old, by_new } = figures
-  rows: List<List<Text>> = [
-    [title, "Old", "New"],
-    figure_row("Earned", by_old.earned, by_new.earned),
-    figure_row("Taken", by_old.taken, by_new.taken),
-    figure_row("Expired", by_old.expired, by_new.expired),
-    figure_row("Lost to the cap", by_old.lost_to_cap, by_new.lost_to_cap),
-    figure_row("Closing balance", by_old.remaining, by_new.remaining),
-  ]
+fn totals_table(totals: Both<Totals>) -> Text {
+  figures_table("Since the hire", totals, each => {
+    [each.earned, each.taken, each.expired, each.lost_to_cap, each.remaining]
+  })
+}
+
+fn month_table(title: Str, figures: Both<Figures>) -> Text {
+  figures_table(title, figures, each => {
+    [each.earned, each.taken, each.expired, each.lost_to_cap, each.remaining]
+  })
+}
+
+// `column` gives one formula's minutes, in the order of the labels.
+fn figures_table<T>(title: Str, figures: Both<T>, column: fn(T) -> [Int; 5]) -> Text {
+  (by_old, by_new) = (column(figures.by_old), column(figures.by_new))
+  var rows: List<List<Text>> = [[title, "Old", "New"]]
+  for at, label in ["Earned", "Taken", "Expired", "Lost to the cap", "Closing balance"] {
+    rows.push([label, hours.show(by_old[at]), hours.show(by_new[at])])
+  }
 
   unicode.format_table(rows, [:left, :right, :right])
 }
 
-fn figure_row(label: Str, by_old: Int, by_new: Int) -> List<Text> {
-  [label, hours.show(by_old), hours.show(by_new)]
-}
-
-fn verdict(totals: Both) -> Text {
+fn verdict(totals: Both<Totals>) -> Text {
   gain = totals.by_new.remaining - totals.by_old.remaining
   if gain == 0 { return "The new balance is the same as the old one.\n" }
   direction = if gain > 0 { "higher" } else { "lower" }
@@ -80,10 +87,11 @@ fn carryover(compared: Comparison, policy: Policy) -> Text {
 }
 
 fn parting_section(parting: Parting) -> Text {
-  month = "{time.month_names[parting.month.month - 1]} {parting.month.year}"
+  day = parting.month.last
+  month = "{time.month_names[day.month - 1]} {day.year}"
   "The balances first part in {month}.\n"
     + "The cause: on {parting.cause.date}, {describe(parting.cause.change)}.\n\n"
-    + figures_table("In {month}", parting.figures)
+    + month_table("In {month}", parting.month.figures)
 }
 
 fn describe(change: Change) -> Text {

@@ -12,14 +12,14 @@ pub spec fn is_first_parting(
   if events.size == 0 or by_old.size != by_new.size { return false }
   parting = found
     else return every at, totals in by_old { totals.remaining == by_new[at].remaining }
-  agreed = events[0].date.year_month().months_until(parting.month)
+  agreed = events[0].date.year_month().months_until(parting.month.year_month())
   0 <= agreed < by_old.size
     and (every at in 0..agreed { by_old[at].remaining == by_new[at].remaining })
     and by_old[agreed].remaining != by_new[agreed].remaining
-    and are_figures_of(parting.figures.by_old, by_old, agreed)
-    and are_figures_of(parting.figures.by_new, by_new, agreed)
+    and are_figures_of(parting.month.figures.by_old, by_old, agreed)
+    and are_figures_of(parting.month.figures.by_new, by_new, agreed)
     and events.has(parting.cause)
-    and parting.cause.date <= parting.month.last_day()
+    and parting.cause.date <= parting.month.year_month().last_day()
 }
 
 // Says that the cause is new hours or an anniversary on the first day of a leave whose cost may be
@@ -28,18 +28,18 @@ pub spec fn is_first_parting(
 // on a new one that's higher and lost less to the cap.
 pub spec fn blames_a_change_for_leave(parting: Parting, events: [Event]) -> Bool {
   Event { date, change } = parting.cause
-  Both { by_old, by_new } = parting.figures
+  Both { by_old, by_new } = parting.month.figures
   has_gained = by_new.remaining > by_old.remaining and by_new.lost_to_cap < by_old.lost_to_cap
   change is :hours(_) | :anniversary(_)
     and (any event in events { event.date == date and event.change is :leave })
     and date.day != 1
-    and (parting.figures.differ_by_rounding()
-      or (date.year_month() == parting.month and not has_gained))
+    and (differ_by_rounding(parting.month)
+      or (date.year_month() == parting.month.year_month() and not has_gained))
 }
 
 // Says that the cause isn't a vacation, though only what expired differs in that month.
 pub spec fn blames_a_change_for_expiry(parting: Parting) -> Bool {
-  Both { by_old, by_new } = parting.figures
+  Both { by_old, by_new } = parting.month.figures
   by_old.earned == by_new.earned
     and by_old.lost_to_cap == by_new.lost_to_cap
     and by_old.expired != by_new.expired
@@ -54,16 +54,5 @@ spec fn stands_in_for(found: Event, parting: Parting) -> Bool {
 
   found.change is :hours(_) | :anniversary(_)
     and parting.cause == Event { date: found.date, change: :leave }
-    and found.date > parting.month.first_day()
-}
-
-// Says that the figures are what one month added to the running totals, and its closing balance.
-spec fn are_figures_of(figures: Totals, months: [Totals], at: Int) -> Bool {
-  end = months.get(at) else return false
-  start = months.get(at - 1) else return figures == end
-  start.earned + figures.earned == end.earned
-    and start.taken + figures.taken == end.taken
-    and start.expired + figures.expired == end.expired
-    and start.lost_to_cap + figures.lost_to_cap == end.lost_to_cap
-    and figures.remaining == end.remaining
+    and found.date > parting.month.year_month().first_day()
 }
