@@ -33,7 +33,7 @@ pub spec fn blames_a_change_for_leave(parting: Parting, events: [Event]) -> Bool
   change is :hours(_) | :anniversary(_)
     and (any event in events { event.date == date and event.change is :leave })
     and date.day != 1
-    and (differ_by_rounding(parting.month)
+    and (differs_by_rounding(parting.month)
       or (date.year_month() == parting.month.year_month() and not has_gained))
 }
 
