@@ -18,148 +18,305 @@ const staff = """
   dee,2024-01-01,hired,40
   """
 
-const usual = "staff.csv --policy policy.json --as-of 2023-06-30"
+const to_june = "--as-of 2023-06-30"
+const usual_files = "staff.csv --policy policy.json"
 
-fn with_tool(scene: fn()) {
-  scenarios.run(
-    main,
-    autostart: false,
-    files: [("staff.csv", staff), ("policy.json", policy_json)],
-    scene,
-  )
+fn capped_at(days: Int) -> Text {
+  """
+    \{"carryover_months": 3, "tiers": [\{"from_years": 0, "days_per_year": 24, "cap_days": {days}}]}
+    """
 }
 
-fn headings(arguments: Str) -> List<Text> {
-  run_command(arguments).stdout.lines().filter(line => line.starts_with("==")).map(line => "{line}")
+fn with_files(rows: Str, rules: Str, scene: fn()) {
+  scenarios.run(main, autostart: false, files: [("staff.csv", rows), ("policy.json", rules)], scene)
+}
+
+// Runs the command on this history and policy.
+fn report(rows: Str, options: Str, rules: Str = policy_json) -> CommandResult {
+  var ran = CommandResult {}
+  with_files(rows, rules, () => { ran = run_command("{usual_files} {options}") })
+  ran
+}
+
+// Returns what `--explain` adds to the end of each statement, and then the review list.
+fn explanations(rows: Str, options: Str, rules: Str = policy_json) -> Text {
+  plain = report(rows, options, rules)
+  explained = report(rows, "{options} --explain", rules)
+  expect explained.exit_code == 0 and explained.stderr == ""
+
+  plain_sections = plain.stdout.split_text("\n== ").list()
+  sections = explained.stdout.split_text("\n== ").list()
+  expect sections.size == plain_sections.size
+  var added = List<Text>()
+  for at, section in sections {
+    if section.starts_with("For review") {
+      added.push("== {section}")
+    } else {
+      expect section.starts_with(plain_sections[at] + "\n")
+      added.push(section.trim_prefix(plain_sections[at] + "\n"))
+    }
+  }
+
+  added.join("\n")
+}
+
+fn headings(ran: CommandResult) -> List<Text> {
+  ran.stdout.lines().filter(line => line.starts_with("==")).map(line => "{line}")
+}
+
+// Returns the rest of each printed line that begins with the label, with single spaces.
+fn printed(ran: CommandResult, label: Str) -> List<Text> {
+  expect ran.exit_code == 0 and ran.stderr == ""
+  ran.stdout.lines()
+    .filter_map(line => line.strip_prefix(label).map(rest => { rest.words().list().join(" ") }))
 }
 
 fn refused(message: Str) -> CommandResult {
   CommandResult { exit_code: 2, stderr: "vacation: {message}\n" }
 }
 
-test "everyone who was hired by the date gets a statement, before the review list" with scenarios {
-  with_tool(() => {
-    expect headings(usual) == [
-      "== ann: vacation to the end of 2023-06-30 ==",
-      "== bo: vacation to the end of 2023-06-30 ==",
-      "== cy: vacation to the end of 2023-06-30 ==",
-      "== For review: 1 of 3 balances would fall ==",
-    ]
-    expect run_command(usual).stdout.ends_with("Parted\nann       96:00  92:00  4:00  2023-06\n")
-  })
+fn both(by_old: Int, by_new: Int) -> Text { "{hours.show(by_old)} {hours.show(by_new)}" }
+
+fn padded(edit rng: random.Rng, name: Str) -> Text {
+  spaces = ["", " ", " ", "  ", "\t"]
+  "{spaces[rng.below(spaces.size)]}{name}{spaces[rng.below(spaces.size)]}"
 }
 
-fn both(by_old: Int, by_new: Int) -> Text { "{hours.show(by_old)} {hours.show(by_new)}" }
+// Statements and the review list.
+
+test "everyone who was hired by the date gets a statement, before the review list" with scenarios {
+  ran = report(staff, to_june)
+  expect headings(ran) == [
+    "== ann: vacation to the end of 2023-06-30 ==",
+    "== bo: vacation to the end of 2023-06-30 ==",
+    "== cy: vacation to the end of 2023-06-30 ==",
+    "== For review: 1 of 3 balances would fall ==",
+  ]
+  expect ran.stdout.ends_with("Parted\nann       96:00  92:00  4:00  2023-06\n")
+}
+
+test "someone who is hired on the given day gets a statement" with scenarios {
+  expect headings(report(staff, "--as-of 2024-01-01"))
+    .has("== dee: vacation to the end of 2024-01-01 ==")
+}
+
+test "one employee's statement can be printed alone" with scenarios {
+  expect headings(report(staff, "{to_june} --employee bo"))
+    == ["== bo: vacation to the end of 2023-06-30 =="]
+  expect report(staff, "{to_june} --employee dee")
+    == refused("nobody named dee was hired by 2023-06-30")
+}
+
+test "a name can't add a line to a statement or to the review list" with scenarios {
+  expect headings(report(staff.replace("ann", "\"ann\n== x\""), to_june)).size == 4
+}
+
+test "a vacation that spans an expiry is charged in full on its date, unless it's split"
+    with scenarios {
+  rows = """
+    employee,date,event,hours
+    Hal,2025-01-01,hired,40
+    Hal,2026-03-30,vacation,40
+    Ida,2025-01-01,hired,40
+    Ida,2026-03-30,vacation,16
+    Ida,2026-04-01,vacation,24
+    """
+
+  // Each statement has the balances on the given day, and then at the end of March.
+  expect printed(report(rows, "--as-of 2026-04-30"), "Closing balance")
+    == ["24:00 64:00", "8:00 48:00", "24:00 40:00", "32:00 48:00"]
+}
 
 test "the printed totals and review list are those of the models" (seed: u64) with scenarios {
   career = careers.busy(seed)
   by_old = models.old_formula(career).reversed()[0]
   by_new = models.new_formula(career).reversed()[0]
   balances = both(by_old.remaining, by_new.remaining)
-  with_tool(() => {
-    rows = career.rows().map(row => "ann,{row}")
-    scenarios.write_file("staff.csv", "employee,date,event,hours\n" + rows.join("\n"))
-    scenarios.write_file("policy.json", json.encode(career.policy()))
-    lines = run_command("staff.csv --policy policy.json --as-of {career.as_of()}").stdout
-      .lines()
-      .map(line => line.words().list().join(" "))
+  rows = "employee,date,event,hours\n" + career.rows().map(row => "ann,{row}").join("\n")
+  ran = report(rows, "--as-of {career.as_of()}", json.encode(career.policy()))
+  lines = ran.stdout.lines().map(line => line.words().list().join(" "))
 
-    top = lines.find("Since the hire Old New") else panic("a statement has its totals")
-    expect lines[top + 1..top + 6] == [
-      "Earned {both(by_old.earned, by_new.earned)}",
-      "Taken {both(by_old.taken, by_new.taken)}",
-      "Expired {both(by_old.expired, by_new.expired)}",
-      "Lost to the cap {both(by_old.lost_to_cap, by_new.lost_to_cap)}",
-      "Closing balance {balances}",
-    ]
+  top = lines.find("Since the hire Old New") else panic("a statement has its totals")
+  expect lines[top + 1..top + 6] == [
+    "Earned {both(by_old.earned, by_new.earned)}",
+    "Taken {both(by_old.taken, by_new.taken)}",
+    "Expired {both(by_old.expired, by_new.expired)}",
+    "Lost to the cap {both(by_old.lost_to_cap, by_new.lost_to_cap)}",
+    "Closing balance {balances}",
+  ]
 
-    fall = by_old.remaining - by_new.remaining
-    if fall > 0 {
-      expect lines[lines.size - 1].starts_with("ann {balances} {hours.show(fall)} ")
-    } else {
-      expect lines[lines.size - 1] == "== For review: 0 of 1 balance would fall =="
-    }
-  })
+  fall = by_old.remaining - by_new.remaining
+  if fall > 0 {
+    expect lines[lines.size - 1].starts_with("ann {balances} {hours.show(fall)} ")
+  } else {
+    expect lines[lines.size - 1] == "== For review: 0 of 1 balance would fall =="
+  }
 }
 
-test "one employee's statement can be printed alone" with scenarios {
-  with_tool(() => {
-    expect headings("{usual} --employee bo") == ["== bo: vacation to the end of 2023-06-30 =="]
-    expect run_command("{usual} --employee dee")
-      == refused("nobody named dee was hired by 2023-06-30")
+// Input, and what stops a run.
+
+test "bad input is refused, and nothing is printed" with scenarios {
+  with_files(staff, policy_json, () => {
+    expect run_command("x.csv --policy policy.json {to_june}")
+      == refused(`"x.csv": no such file or folder`)
   })
+
+  expect report(staff, "--as-of 2023-06-31").exit_code == 2
+  bad_rows = staff + "\ncy,2023-03-01,returned,"
+  expect report(bad_rows, to_june)
+    == refused("staff.csv: line 8: the employee wasn't on unpaid leave before this date")
+  expect report(bad_rows, to_june, `{"carryover_months": 3, "tiers": []}`)
+    == refused(`policy.json: "tiers": must begin with a tier from 0 years`)
 }
 
-test "someone who is hired on the given day gets a statement" with scenarios {
-  with_tool(() => {
-    expect headings(usual.replace("2023-06-30", "2024-01-01"))
-      .has("== dee: vacation to the end of 2024-01-01 ==")
-  })
+test "a decimal comma is refused, if the column after the hours has no name" with scenarios {
+  // An export that ends each row with a comma gives the second form.
+  slip = each("A,2026-02-02,vacation,7,5", "A,2026-02-02,vacation,7,5,")
+  expect report(
+    "employee,date,event,hours,\nA,2026-01-01,hired,40,\n{slip}\n",
+    "--as-of 2026-04-30",
+  )
+    == refused(
+      "staff.csv: line 3: the unnamed column after hours must be empty, since times are written as 37:30, not 37,5"
+    )
 }
 
-test "a name can't add a line to a statement or to the review list" with scenarios {
-  with_tool(() => {
-    scenarios.write_file("staff.csv", staff.replace("ann", "\"ann\n== x\""))
-    expect headings(usual).size == 4
-  })
+test "a named column after the hours is ignored, and so is an unnamed one elsewhere"
+    with scenarios {
+  rows = """
+    ,employee,date,event,hours,note
+    1,A,2026-01-01,hired,40,
+    2,A,2026-02-02,vacation,7,5
+    """
+
+  expect printed(report(rows, "--as-of 2026-04-30"), "Taken") == ["7:00 7:00"]
+}
+
+test "spaces around a column's name or the chosen employee are ignored" with scenarios {
+  rows = [
+    " employee, date, event, hours , ",
+    "Bo Chen, 2026-01-01, hired, 37:30, ",
+    "Bo Chen, 2026-02-02, vacation, 7:30,",
+    "Cy, 2026-01-01, hired, 40,",
+  ].join("\n")
+
+  ran = report(rows, `--as-of 2026-04-30 --employee " Bo Chen "`)
+  expect printed(ran, "==") == ["Bo Chen: vacation to the end of 2026-04-30 =="]
+  expect printed(ran, "Closing balance") == ["52:30 52:30"]
+}
+
+test "spaces around a name never change a report" (seed: u64) with scenarios {
+  lines = staff.replace("bo", "bo chen").lines().map(line => "{line},,")
+  var rng = random.new(seed), spaced: Text = each("", "\u{feff}", "\n")
+  for line in lines {
+    spaced.add(line.split(',').map(cell => padded(edit rng, cell)).join(",") + "\n")
+  }
+
+  plain = lines.join("\n")
+  expect report(plain, to_june).exit_code == 0 and report(spaced, to_june) == report(plain, to_june)
+  expect report(spaced, "{to_june} --employee '{padded(edit rng, "bo chen")}'")
+    == report(plain, "{to_june} --employee 'bo chen'")
+}
+
+test "a bad answer from the old module stops the run" with scenarios {
+  Old.anniversaries.answer_next([date("2030-01-01")])
+  expect report(staff, to_june) == CommandResult {
+    exit_code: 1,
+    stderr: "vacation: the old module failed for ann: its anniversaries are out of order, or outside the employment\n",
+  }
 }
 
 test "a report that couldn't be written isn't a success" with scenarios {
-  with_tool(() => {
-    tool = scenarios.start_command(usual)
+  with_files(staff, policy_json, () => {
+    tool = scenarios.start_command("{usual_files} {to_june}")
     tool.close_output()
     expect tool.wait_for_exit(10s) == 3
   })
 }
 
-test "bad input is refused, and nothing is printed" with scenarios {
-  with_tool(() => {
-    expect run_command(usual.replace("staff", "x")) == refused(`"x.csv": no such file or folder`)
-    expect run_command(usual.replace("06-30", "06-31")).exit_code == 2
-    scenarios.write_file("staff.csv", staff + "\ncy,2023-03-01,returned,")
-    expect run_command(usual)
-      == refused("staff.csv: line 8: the employee wasn't on unpaid leave before this date")
-    scenarios.write_file("policy.json", `{"carryover_months": 3, "tiers": []}`)
-    expect run_command(usual)
-      == refused(`policy.json: "tiers": must begin with a tier from 0 years`)
-  })
+// The cause.
+
+test "a leave is named, and not new hours or an anniversary on its first day" with scenarios {
+  rows = """
+    employee,date,event,hours
+    Al,2024-06-16,hired,40
+    Al,2024-12-02,vacation,104
+    Al,2025-12-01,vacation,192
+    Al,2026-06-16,leave,
+    Bea,2026-01-01,hired,40
+    Bea,2026-06-16,hours,48
+    Bea,2026-06-16,leave,
+    """
+
+  ran = report(rows, "--as-of 2026-06-30 --explain")
+  expect printed(ran, "The cause:")
+    == ["on 2026-06-16, unpaid leave began.", "on 2026-06-16, unpaid leave began."]
+  expect ran.stdout.ends_with("""
+    Al        96:00  88:00  8:00  2026-06  leave
+    Bea       96:00  88:00  8:00  2026-06  leave
+
+    """)
 }
 
-test "a bad answer from the old module stops the run" with scenarios {
-  Old.anniversaries.answer_next([date("2030-01-01")])
-  with_tool(() => {
-    expect run_command(usual) == CommandResult {
-      exit_code: 1,
-      stderr: "vacation: the old module failed for ann: its anniversaries are out of order, or outside the employment\n",
-    }
-  })
+test "a cut in hours on a leave's first day is named only if its cap parts the balances"
+    with scenarios {
+  rows = """
+    employee,date,event,hours
+    Cal,2026-01-01,hired,40
+    Cal,2026-06-11,hours,20
+    Cal,2026-06-11,leave,
+    Cal,2026-06-21,returned,
+    Eva,2025-01-16,hired,40
+    Eva,2026-04-06,hours,32
+    Eva,2026-04-06,leave,
+    Flo,2025-01-01,hired,40
+    Flo,2026-06-16,hours,20
+    Flo,2026-06-16,leave,
+    """
+
+  ran = report(rows, "--as-of 2026-07-31", policy_json.replace(`months": 3`, `months": 12`))
+  expect printed(ran, "The balances first part in") == ["June 2026.", "April 2026.", "July 2026."]
+  expect printed(ran, "The cause:") == [
+    "on 2026-06-11, unpaid leave began.",
+    "on 2026-04-06, unpaid leave began.",
+    "on 2026-06-16, the working week changed to 20:00.",
+  ]
 }
 
-// Returns what `--explain` adds to the end of each statement, and then the review list.
-fn explanations(rows: Str, options: Str, rules: Str = policy_json) -> Text {
-  var added = List<Text>()
-  with_tool(() => {
-    scenarios.write_file("staff.csv", rows)
-    scenarios.write_file("policy.json", rules)
-    plain = run_command("staff.csv --policy policy.json {options}")
-    explained = run_command("staff.csv --policy policy.json {options} --explain")
-    expect explained.exit_code == 0 and explained.stderr == ""
+test "a cut in hours isn't named for what a vacation left to expire" with scenarios {
+  rows = """
+    employee,date,event,hours
+    Dee,2025-01-01,hired,40
+    Dee,2026-02-01,hours,20
+    Dee,2026-02-01,vacation,120
+    Dot,2025-01-01,hired,40
+    Dot,2026-02-01,hours,20
+    Dot,2026-02-02,vacation,120
+    """
 
-    plain_sections = plain.stdout.split_text("\n== ").list()
-    sections = explained.stdout.split_text("\n== ").list()
-    expect sections.size == plain_sections.size
-    for at, section in sections {
-      if section.starts_with("For review") {
-        added.push("== {section}")
-      } else {
-        expect section.starts_with(plain_sections[at] + "\n")
-        added.push(section.trim_prefix(plain_sections[at] + "\n"))
-      }
-    }
-  })
-
-  added.join("\n")
+  ran = report(rows, "--as-of 2026-03-31")
+  expect printed(ran, "The balances first part in") == ["March 2026.", "February 2026."]
+  expect printed(ran, "Lost to the cap") == ["0:00 0:00", "0:00 0:00", "0:00 0:17", "0:00 0:17"]
+  expect printed(ran, "The cause:") == [
+    "on 2026-02-01, 120:00 of vacation was taken.",
+    "on 2026-02-01, the working week changed to 20:00.",
+  ]
 }
+
+test "of two vacations after a cut in hours, the first is named for what expired" with scenarios {
+  rows = """
+    employee,date,event,hours
+    Gil,2025-03-16,hired,40
+    Gil,2026-03-01,hours,20
+    Gil,2026-03-01,vacation,100
+    Gil,2026-03-20,vacation,4
+    """
+
+  expect printed(report(rows, "--as-of 2026-04-30"), "The cause:")
+    == ["on 2026-03-01, 100:00 of vacation was taken."]
+}
+
+// The explanation's lines.
 
 test "one employee's difference is explained, from the hire if the balances never agreed"
     with scenarios {
@@ -180,12 +337,6 @@ test "one employee's difference is explained, from the hire if the balances neve
     2026-06-11  2026-06-15  earned after unpaid leave  0:00  2:40   +2:40
                             in all                                  -2:40
 
-    """
-}
-
-fn capped_at(days: Int) -> Text {
-  """
-    \{"carryover_months": 3, "tiers": [\{"from_years": 0, "days_per_year": 24, "cap_days": {days}}]}
     """
 }
 
@@ -350,6 +501,8 @@ test "a fall can come from rounding alone" with scenarios {
     """
 }
 
+// Lines that cancel.
+
 test "a leave and a return that cancel are left out" with scenarios {
   rows = """
     employee,date,event,hours
@@ -508,173 +661,4 @@ test "a table keeps its header, rounding and total if every dated line cancels" 
     Sam       95:48  95:47  0:01  2026-04  rounding
 
     """
-}
-
-fn report(rows: Str, options: Str, rules: Str = policy_json) -> CommandResult {
-  var ran = CommandResult {}
-  with_tool(() => {
-    scenarios.write_file("staff.csv", rows)
-    scenarios.write_file("policy.json", rules)
-    ran = run_command("staff.csv --policy policy.json {options}")
-  })
-
-  ran
-}
-
-// Returns the rest of each printed line that begins with the label, with single spaces.
-fn printed(ran: CommandResult, label: Str) -> List<Text> {
-  expect ran.exit_code == 0 and ran.stderr == ""
-  ran.stdout.lines()
-    .filter_map(line => line.strip_prefix(label).map(rest => { rest.words().list().join(" ") }))
-}
-
-test "a leave is named, and not new hours or an anniversary on its first day" with scenarios {
-  rows = """
-    employee,date,event,hours
-    Al,2024-06-16,hired,40
-    Al,2024-12-02,vacation,104
-    Al,2025-12-01,vacation,192
-    Al,2026-06-16,leave,
-    Bea,2026-01-01,hired,40
-    Bea,2026-06-16,hours,48
-    Bea,2026-06-16,leave,
-    """
-
-  ran = report(rows, "--as-of 2026-06-30 --explain")
-  expect printed(ran, "The cause:")
-    == ["on 2026-06-16, unpaid leave began.", "on 2026-06-16, unpaid leave began."]
-  expect ran.stdout.ends_with("""
-    Al        96:00  88:00  8:00  2026-06  leave
-    Bea       96:00  88:00  8:00  2026-06  leave
-
-    """)
-}
-
-test "a cut in hours on a leave's first day is named only if its cap parts the balances"
-    with scenarios {
-  rows = """
-    employee,date,event,hours
-    Cal,2026-01-01,hired,40
-    Cal,2026-06-11,hours,20
-    Cal,2026-06-11,leave,
-    Cal,2026-06-21,returned,
-    Eva,2025-01-16,hired,40
-    Eva,2026-04-06,hours,32
-    Eva,2026-04-06,leave,
-    Flo,2025-01-01,hired,40
-    Flo,2026-06-16,hours,20
-    Flo,2026-06-16,leave,
-    """
-
-  ran = report(rows, "--as-of 2026-07-31", policy_json.replace(`months": 3`, `months": 12`))
-  expect printed(ran, "The balances first part in") == ["June 2026.", "April 2026.", "July 2026."]
-  expect printed(ran, "The cause:") == [
-    "on 2026-06-11, unpaid leave began.",
-    "on 2026-04-06, unpaid leave began.",
-    "on 2026-06-16, the working week changed to 20:00.",
-  ]
-}
-
-test "a cut in hours isn't named for what a vacation left to expire" with scenarios {
-  rows = """
-    employee,date,event,hours
-    Dee,2025-01-01,hired,40
-    Dee,2026-02-01,hours,20
-    Dee,2026-02-01,vacation,120
-    Dot,2025-01-01,hired,40
-    Dot,2026-02-01,hours,20
-    Dot,2026-02-02,vacation,120
-    """
-
-  ran = report(rows, "--as-of 2026-03-31")
-  expect printed(ran, "The balances first part in") == ["March 2026.", "February 2026."]
-  expect printed(ran, "Lost to the cap") == ["0:00 0:00", "0:00 0:00", "0:00 0:17", "0:00 0:17"]
-  expect printed(ran, "The cause:") == [
-    "on 2026-02-01, 120:00 of vacation was taken.",
-    "on 2026-02-01, the working week changed to 20:00.",
-  ]
-}
-
-test "of two vacations after a cut in hours, the first is named for what expired" with scenarios {
-  rows = """
-    employee,date,event,hours
-    Gil,2025-03-16,hired,40
-    Gil,2026-03-01,hours,20
-    Gil,2026-03-01,vacation,100
-    Gil,2026-03-20,vacation,4
-    """
-
-  expect printed(report(rows, "--as-of 2026-04-30"), "The cause:")
-    == ["on 2026-03-01, 100:00 of vacation was taken."]
-}
-
-test "a decimal comma is refused, if the column after the hours has no name" with scenarios {
-  // An export that ends each row with a comma gives the second form.
-  slip = each("A,2026-02-02,vacation,7,5", "A,2026-02-02,vacation,7,5,")
-  expect report(
-    "employee,date,event,hours,\nA,2026-01-01,hired,40,\n{slip}\n",
-    "--as-of 2026-04-30",
-  )
-    == refused(
-      "staff.csv: line 3: the unnamed column after hours must be empty, since times are written as 37:30, not 37,5"
-    )
-}
-
-test "a named column after the hours is ignored, and so is an unnamed one elsewhere"
-    with scenarios {
-  rows = """
-    ,employee,date,event,hours,note
-    1,A,2026-01-01,hired,40,
-    2,A,2026-02-02,vacation,7,5
-    """
-
-  expect printed(report(rows, "--as-of 2026-04-30"), "Taken") == ["7:00 7:00"]
-}
-
-test "a vacation that spans an expiry is charged in full on its date, unless it's split"
-    with scenarios {
-  rows = """
-    employee,date,event,hours
-    Hal,2025-01-01,hired,40
-    Hal,2026-03-30,vacation,40
-    Ida,2025-01-01,hired,40
-    Ida,2026-03-30,vacation,16
-    Ida,2026-04-01,vacation,24
-    """
-
-  // Each statement has the balances on the given day, and then at the end of March.
-  expect printed(report(rows, "--as-of 2026-04-30"), "Closing balance")
-    == ["24:00 64:00", "8:00 48:00", "24:00 40:00", "32:00 48:00"]
-}
-
-test "spaces around a column's name or the chosen employee are ignored" with scenarios {
-  rows = [
-    " employee, date, event, hours , ",
-    "Bo Chen, 2026-01-01, hired, 37:30, ",
-    "Bo Chen, 2026-02-02, vacation, 7:30,",
-    "Cy, 2026-01-01, hired, 40,",
-  ].join("\n")
-
-  ran = report(rows, `--as-of 2026-04-30 --employee " Bo Chen "`)
-  expect printed(ran, "==") == ["Bo Chen: vacation to the end of 2026-04-30 =="]
-  expect printed(ran, "Closing balance") == ["52:30 52:30"]
-}
-
-fn padded(edit rng: random.Rng, name: Str) -> Text {
-  spaces = ["", " ", " ", "  ", "\t"]
-  "{spaces[rng.below(spaces.size)]}{name}{spaces[rng.below(spaces.size)]}"
-}
-
-test "spaces around a name never change a report" (seed: u64) with scenarios {
-  lines = staff.replace("bo", "bo chen").lines().map(line => "{line},,")
-  var rng = random.new(seed), spaced: Text = each("", "\u{feff}", "\n")
-  for line in lines {
-    spaced.add(line.split(',').map(cell => padded(edit rng, cell)).join(",") + "\n")
-  }
-
-  plain = lines.join("\n")
-  options = "--as-of 2023-06-30"
-  expect report(plain, options).exit_code == 0 and report(spaced, options) == report(plain, options)
-  expect report(spaced, "{options} --employee '{padded(edit rng, "bo chen")}'")
-    == report(plain, "{options} --employee 'bo chen'")
 }
