@@ -3,9 +3,7 @@ import ./careers { Career }
 import ./monthly { Figures }
 import ./old { Old }
 import ./policy { Tier }
-import ./samples { date, history_of, on, sample_policy }
-
-const hire = "2023-01-01,hired,40"
+import ./samples { date, hire, history_of, on, sample_policy }
 
 type Few = Int where 1 <= it <= 9
 type FewTimes = List<Few> where it.size <= 4

@@ -4,9 +4,7 @@ import ./comparison { Comparison }
 import ./ledger { Totals }
 import ./models
 import ./policy { Tier }
-import ./samples { date, history_of, sample_policy }
-
-const hire = "2023-01-01,hired,40"
+import ./samples { date, hire, history_of, sample_policy }
 
 fn explained(rows: [Str], as_of: Str, policy: Policy = sample_policy()) -> Explanation {
   comparison.compare(history_of(rows), policy, date(as_of), explain: true).explanation

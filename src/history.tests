@@ -2,7 +2,7 @@ import random
 import ./careers { Career }
 import ./samples { on }
 
-const hire = "ann,2023-01-01,hired,40"
+const ann_is_hired = "ann,{samples.hire}"
 
 fn read(rows: [Str]) -> List<History> { parse("employee,date,event,hours\n" + rows.join("\n")) }
 
@@ -19,7 +19,7 @@ test "rows are sorted by employee, date and kind" {
     "ann,2023-03-01,hours,20",
     "ann,2023-03-01,returned,",
     "ann,2023-02-01,leave,",
-    hire,
+    ann_is_hired,
   ]
 
   events = [
@@ -39,12 +39,17 @@ test "rows are sorted by employee, date and kind" {
 }
 
 test "two leaves back to back are one leave" {
-  whole = [hire, "ann,2023-02-01,leave,", "ann,2023-02-10,hours,20", "ann,2023-03-01,returned,"]
+  whole = [
+    ann_is_hired,
+    "ann,2023-02-01,leave,",
+    "ann,2023-02-10,hours,20",
+    "ann,2023-03-01,returned,",
+  ]
   expect read(whole[..] + ["ann,2023-02-10,leave,", "ann,2023-02-10,returned,"]) == read(whole)
 }
 
 test "two weeks from the same day are refused, after the hire's day too" {
-  expect refusal([hire, "ann,2023-02-01,hours,20", "ann,2023-02-01,hours,30"])
+  expect refusal([ann_is_hired, "ann,2023-02-01,hours,20", "ann,2023-02-01,hours,30"])
     == "line 4: another row gives different hours from the same date"
 }
 
@@ -95,23 +100,23 @@ test "a bad row is refused with its line" {
     ("ann,2023-02-01,returned,", Problem.not_on_leave),
   )
 
-  expect read([hire, row]) fails BadRow { line: 3, problem }
+  expect read([ann_is_hired, row]) fails BadRow { line: 3, problem }
 }
 
 test "nobody takes vacation or more leave during unpaid leave" {
   row = each("ann,2023-02-01,vacation,8", "ann,2023-02-09,vacation,8", "ann,2023-02-09,leave,")
-  expect refusal([hire, "ann,2023-02-01,leave,", row])
+  expect refusal([ann_is_hired, "ann,2023-02-01,leave,", row])
     == "line 4: the employee is on unpaid leave on this date"
 }
 
 test "an unknown event or an impossible date is refused" {
-  expect refusal([hire, "ann,2023-02-01,fired,"])
+  expect refusal([ann_is_hired, "ann,2023-02-01,fired,"])
     == "event: must be one of the allowed values (hired, returned, hours, leave, vacation), on line 3"
-  expect refusal([hire, "ann,2023-02-30,leave,"]).starts_with("date: ")
+  expect refusal([ann_is_hired, "ann,2023-02-30,leave,"]).starts_with("date: ")
 }
 
 test "a file without the columns is refused" {
-  expect parse(each("", "name,day\n", hire)) fails BadRow { line: 1, problem: :no_header }
+  expect parse(each("", "name,day\n", ann_is_hired)) fails BadRow { line: 1, problem: :no_header }
 }
 
 type Spare = unnamed | named
@@ -159,13 +164,13 @@ test "no time is cut short at a decimal comma, and spare columns change nothing"
 
 test "a column that's named only with spaces has no name" {
   header = "employee,date,event,hours, , \n"
-  expect parse(header + "{hire},,5") == read([hire])
-  expect parse(header + "{hire},5,") fails BadRow { line: 2, problem: :decimal_comma }
+  expect parse(header + "{ann_is_hired},,5") == read([ann_is_hired])
+  expect parse(header + "{ann_is_hired},5,") fails BadRow { line: 2, problem: :decimal_comma }
 }
 
 test "two columns of the same name are refused, whatever spaces they have" {
   header = each("hours,hours,x", "hours, hours,x", "hours,x , x")
-  expect parse("employee,date,event,{header}\n{hire},,") fails csv.ParseError {
+  expect parse("employee,date,event,{header}\n{ann_is_hired},,") fails csv.ParseError {
     line: 1,
     kind: :duplicate_column,
   }

@@ -1,10 +1,13 @@
 import ./careers { Career }
 import ./models
-import ./samples { date, history_of, on, sample_policy }
+import ./samples { date, hire, history_of, on, sample_policy }
 
 fn with_leave() -> History {
   history_of([
-    "2023-01-01,hired,40", "2023-06-01,leave,", "2023-06-11,returned,", "2024-01-11,vacation,8",
+    hire,
+    "2023-06-01,leave,",
+    "2023-06-11,returned,",
+    "2024-01-11,vacation,8",
     "2025-06-01,hours,20",
   ])
 }

@@ -1,8 +1,8 @@
-import ./samples { date, history_of, sample_policy }
+import ./samples { date, hire, history_of, sample_policy }
 
 // Everyone is hired for 40 hours a week, and then has the given rows.
 fn employee(name: Str, rows: [Str]) -> Comparison {
-  history = history_of(["2023-01-01,hired,40"][..] + rows)
+  history = history_of([hire][..] + rows)
   Comparison { ..comparison.compare(history, sample_policy(), date("2023-06-30")), employee: name }
 }
 

@@ -10,6 +10,8 @@ pub const policy_json = """
     \{"from_years": 2, "days_per_year": 30, "cap_days": 40}]}
   """
 
+pub const hire = "2023-01-01,hired,40"
+
 pub fn sample_policy() -> Policy {
   policy.parse(policy_json) catch _ { panic("it's valid") }
 }

@@ -1,6 +1,4 @@
-import ./samples { date, history_of, sample_policy }
-
-const hire = "2023-01-01,hired,40"
+import ./samples { date, hire, history_of, sample_policy }
 
 fn statement(rows: [Str], as_of: Str) -> Text {
   write(
