@@ -226,7 +226,7 @@ fn are_enough_to_part(events: [Event], policy: Policy, day: Date, parted: Month)
 }
 
 // Runs both formulas on these events, and returns the month that ends on `last_day`.
-pub fn replay(events: [Event], policy: Policy, last_day: Date) -> Month {
+fn replay(events: [Event], policy: Policy, last_day: Date) -> Month {
   proved require is_timeline(events, last_day)
 
   claim if succeeds
