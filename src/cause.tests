@@ -1,4 +1,4 @@
-// After the helpers, these follow the rules of cause.stet. Each rule has examples, then drawn
+// The tests follow the order of the rules in cause.stet. A rule's examples come before its drawn
 // tests.
 import time { YearMonth }
 import ./careers { Career }
@@ -10,20 +10,21 @@ import ./measures {
 import ./old { Old }
 import ./policy { Tier }
 import ./samples { date, hire, history_of, on, sample_policy }
+import ./trials { Trial }
 
 type Few = Int where 1 <= it <= 9
 type FewTimes = List<Few> where it.size <= 4
 
 data Setting { policy: Policy = sample_policy(), as_of: Text = "2026-12-31" }
 
-// On these terms, anyone who is hired by `hire` and takes no vacation is at the cap from April
-// 2024.
+// On these terms, someone who has `hire` and takes no vacation is at the cap from April 2024.
 const at_the_cap = Setting {
   policy: Policy { ..sample_policy(), carryover_months: 24 },
   as_of: "2024-06-30",
 }
 
-// On these, a month of `odd_hire` earns 937.5 minutes, and they're at the cap from March 2024.
+// On these, someone who has `odd_hire` earns 937.5 minutes a month, and is at the cap from March
+// 2024.
 const with_half_minutes = Setting {
   policy: Policy {
     tiers: [Tier { from_years: 0, days_per_year: 25, cap_days: 30 }],
@@ -71,52 +72,16 @@ fn timeline_around(cause: Event, career: Career, day: Date) -> List<Event> {
     .sorted_by(event => (event.date, not (event == cause and cause.change is :leave)))
 }
 
-// This judges by what would have become of the balances, as an employee would.
+// Judges the cause by what would have become of the balances, as an employee would.
 fn check_cause(career: Career, policy: Policy) {
   found = compare(career.history(), policy, career.as_of()).parting else return
-  if is_a_minute_of_earnings(found.month.figures) { return }  // The test of earnings covers these.
+  if is_a_minute_of_earnings(found.month.figures) { return }  // Rule 1's tests cover these.
+
   day = last_day_of(found.month.year_month(), career)
-  events = timeline_around(found.cause, career, day)
-  first = events.find(found.cause) else panic("the cause happened by the end of that month")
-  end = first + events.count(event => event == found.cause)  // A row may be repeated.
-
-  // The cap may hide the cause by the month's end. So it can also show on the eve of a later event
-  // of that month, if the balances really were apart then.
-  var days: List<Date> = [day]
-  for event in events.filter(each => each.date > found.cause.date) {
-    eve = careers.later(event.date, -1)
-    if eve.year_month() == found.month.year_month() and gaps(events, policy, eve).last() != 0 {
-      days.push(eve)
-    }
-  }
-
-  // Stop the history at that event, or at any later one. One of those days closes on two balances
-  // each time, and at least once they aren't what they would have been without it.
-  var has_mattered = false
-  for count in end..=events.size {
-    (with_it, without_it) = (events[..count], events[..first] + events[end..count])
-    expect days.any(each => gaps(with_it, policy, each).last() != 0)
-    if days.any(each => gaps(with_it, policy, each) != gaps(without_it, policy, each)) {
-      has_mattered = true
-    }
-  }
-
-  // Or else it cost minutes that the cap would have taken in its place, but really didn't.
-  Both { by_old, by_new } = found.month.figures
-  expect has_mattered
-    or (by_old.lost_to_cap == by_new.lost_to_cap
-      and gaps_apart_from_the_cap(events, policy, day)
-        != gaps_apart_from_the_cap(events[..first] + events[end..], policy, day))
-
-  // The events before it hadn't already parted the balances in that month, unless by a minute
-  // from earlier rounding. Later events can undo a difference in what expires or is lost, so this
-  // is only sure where neither happens.
-  if forfeits_nothing(events, policy, day) and forfeits_nothing(events[..first], policy, day) {
-    before = gaps(events[..first], policy, day)
-    expect before.find_where(gap => gap != 0) != before.size - 1
-      or (before[before.size - 1].abs() == 1
-        and carries_a_fraction(events[..first], policy, found.month.year_month()))
-  }
+  trial = Trial(found, timeline_around(found.cause, career, day), policy, day)
+  expect trial.keeps_the_balances_apart()
+  expect trial.changed_the_balances() or trial.cost_what_the_cap_would_have_taken()
+  expect not trial.came_after_the_balances_parted()
 }
 
 // The month of the parting.
