@@ -1,4 +1,4 @@
-import ./careers { Career }
+import ./careers { Draw }
 import ./ledger { Lot }
 import ./models
 import ./old
@@ -39,9 +39,9 @@ test "fewer hours lower the cap, which stops earnings but takes nothing back" {
   expect ledger.remaining() == 176 * 60 and ledger.lost_to_cap == 8 * 60
 }
 
-test "every month agrees with a model that tracks single minutes" (drawn: Career, seed: u64) {
-  career = each(drawn, careers.busy(seed))
-  events = old.timeline(career.history(), career.as_of())
-  cut = periods.cut(events, career.policy(), career.as_of())
-  expect accrue(cut, events, career.policy()).months == models.new_formula(career)
+test "every month agrees with a model that tracks single minutes" (drawn: Draw, seed: u64) {
+  career = each(drawn.career(), careers.busy(seed))
+  events = old.timeline(career.history(), career.as_of)
+  cut = periods.cut(events, career.policy, career.as_of)
+  expect accrue(cut, events, career.policy).months == models.new_formula(career)
 }

@@ -1,7 +1,7 @@
 // The tests follow the order of the rules in cause.stet. A rule's examples come before its drawn
 // tests.
 import time { YearMonth }
-import ./careers { Career }
+import ./careers { Career, Draw }
 import ./comparison { compare }
 import ./measures {
   carries_a_fraction, differing_figures, exact_lead, forfeits_nothing, gaps,
@@ -51,9 +51,9 @@ fn cause_near_the_cap(hours: Str, back_on: Str) -> Event? {
   cause_of([hire, "2024-05-01,vacation,26"][..] + leave.map(row => row[..]), at_the_cap)
 }
 
-fn any_career(drawn: Career, seed: u64) -> Career {
+fn any_career(drawn: Draw, seed: u64) -> Career {
   each(
-    drawn,
+    drawn.career(),
     careers.busy(seed),
     careers.near_the_cap(seed),
     careers.leaving_on_a_change(seed),
@@ -62,7 +62,7 @@ fn any_career(drawn: Career, seed: u64) -> Career {
 }
 
 fn last_day_of(month: YearMonth, career: Career) -> Date {
-  if month == career.as_of().year_month() { career.as_of() } else { month.last_day() }
+  if month == career.as_of.year_month() { career.as_of } else { month.last_day() }
 }
 
 // If the cause is a leave, this puts it ahead of its day's changes, so that the events before it
@@ -74,7 +74,7 @@ fn timeline_around(cause: Event, career: Career, day: Date) -> List<Event> {
 
 // Judges the cause by what would have become of the balances, as an employee would.
 fn check_cause(career: Career, policy: Policy) {
-  found = compare(career.history(), policy, career.as_of()).parting else return
+  found = compare(career.history(), policy, career.as_of).parting else return
   if is_a_minute_of_earnings(found.month.figures) { return }  // Rule 1's tests cover these.
 
   day = last_day_of(found.month.year_month(), career)
@@ -103,15 +103,16 @@ test "the last month is compared as far as the given day" {
     == ("2023-06", on("2023-06-16", :hours(1200)))
 }
 
-test "the month is the first at whose end a run would show two balances" (career: Career) {
+test "the month is the first at whose end a run would show two balances" (drawn: Draw) {
+  career = drawn.career()
   history = career.history()
-  expected = career.hired().year_month().through(career.as_of().year_month()).first_where(month => {
-    day = if month.last_day() < career.as_of() { month.last_day() } else { career.as_of() }
-    totals = compare(history, career.policy(), day).totals
+  expected = career.hired().year_month().through(career.as_of.year_month()).first_where(month => {
+    day = if month.last_day() < career.as_of { month.last_day() } else { career.as_of }
+    totals = compare(history, career.policy, day).totals
     totals.by_old.remaining != totals.by_new.remaining
   })
 
-  expect compare(history, career.policy(), career.as_of()).parting?.month.year_month() == expected
+  expect compare(history, career.policy, career.as_of).parting?.month.year_month() == expected
 }
 
 // Rule 1: a minute of earnings.
@@ -166,12 +167,12 @@ test "a minute that comes from rounding doesn't hide the cause of a larger diffe
 }
 
 test "where only the earnings differ, the event that's named is one that accounts for it" (
-  drawn: Career,
+  drawn: Draw,
   seed: u64,
 ) {
   career = any_career(drawn, seed)
-  policy = career.policy()
-  found = compare(career.history(), policy, career.as_of()).parting else return
+  policy = career.policy
+  found = compare(career.history(), policy, career.as_of).parting else return
   Both { by_old, by_new } = found.month.figures
   if by_old.expired + by_old.lost_to_cap != by_new.expired + by_new.lost_to_cap { return }
 
@@ -182,7 +183,7 @@ test "where only the earnings differ, the event that's named is one that account
   }
 
   // No such part was left before the cause, and one has been at the end of each month since.
-  events = timeline_around(found.cause, career, career.as_of())
+  events = timeline_around(found.cause, career, career.as_of)
   first = events.find(found.cause) else panic("it's one of the events")
   month = found.cause.date.year_month()
   day = last_day_of(month, career)
@@ -260,27 +261,20 @@ test "at the cap, a vacation is named unless the balances agree again before the
 }
 
 test "a leave is named for what it cost, even if the cap would have taken that instead" {
-  steps: careers.Steps = [
-    (:year, :vacation(0)),
-    (:day, :hours(:tiny)),
-    (:day, :leave_or_return),
-    (:week, :vacation(0)),
-    (:week, :leave_or_return),
-    (:week, :vacation(40)),
+  rows: List<Text> = [
+    "2023-11-01,hired,40",
+    "2024-10-31,vacation,0:01",
+    "2024-11-01,hours,0:07",
+    "2024-11-02,leave,",
+    "2024-11-16,returned,",
+    "2024-11-23,vacation,40:01",
   ]
 
-  career = Career {
-    hired_after: 0,
-    week: :full,
-    steps,
-    last_gap: :month_end,
-    carryover_months: 2,
-    cap_days: 27,
-  }
-
-  expect compare(career.history(), career.policy(), career.as_of()).parting?.cause
+  policy = careers.policy_with(carryover_months: 2, first_cap_days: 3)
+  career = Career { rows, as_of: date("2024-11-30"), policy }
+  expect compare(career.history(), career.policy, career.as_of).parting?.cause
     == on("2024-11-02", :leave)
-  check_cause(career, career.policy())
+  check_cause(career, career.policy)
 }
 
 // The old formula credits a month before it pays that month's vacation, and the new one doesn't.
@@ -300,25 +294,25 @@ test "at the cap, the first vacation that leaves the month short is named" (
   expect cause_of(rows.map(row => row[..]), at_the_cap) == on("2024-06-20", :vacation(480 * hours))
 }
 
-test "the event that's named is the one that made the balances differ" (drawn: Career, seed: u64) {
+test "the event that's named is the one that made the balances differ" (drawn: Draw, seed: u64) {
   set_time_limit(120s)
   career = any_career(drawn, seed)
-  tiers = career.policy().tiers.map(tier => Tier { ..tier, cap_days: 65_535 })
-  check_cause(career, each(career.policy(), Policy { tiers, carryover_months: 600 }))
+  tiers = career.policy.tiers.map(tier => Tier { ..tier, cap_days: 65_535 })
+  check_cause(career, each(career.policy, Policy { tiers, carryover_months: 600 }))
 }
 
 test "a statement from the day before the cause doesn't show that difference yet" (
-  drawn: Career,
+  drawn: Draw,
   seed: u64,
 ) {
   career = any_career(drawn, seed)
-  found = compare(career.history(), career.policy(), career.as_of()).parting else return
+  found = compare(career.history(), career.policy, career.as_of).parting else return
   eve = careers.later(found.cause.date, -1)
   if eve < career.hired() { return }
   if is_a_minute_of_earnings(found.month.figures) { return }
 
   var already = List<Text>()
-  if compare(career.history(), career.policy(), eve).parting is some(earlier)
+  if compare(career.history(), career.policy, eve).parting is some(earlier)
       and earlier.month.year_month() == found.month.year_month()
       and not is_a_minute_of_earnings(earlier.month.figures) {
     already = differing_figures(earlier.month.figures)
@@ -388,19 +382,12 @@ test "a vacation is named for what expired, even if a leave hid its effect for a
 }
 
 test "a vacation is named for what it left to expire, even if the cap would have taken that instead" {
-  steps: careers.Steps = [(:year, :vacation(0))]
-  career = Career {
-    hired_after: 169,
-    week: :tiny,
-    steps,
-    last_gap: :month_end,
-    carryover_months: 4,
-    cap_days: 27,
-  }
-
-  expect compare(career.history(), career.policy(), career.as_of()).parting?.cause
+  rows: List<Text> = ["2024-04-18,hired,0:07", "2025-04-18,vacation,0:01"]
+  policy = careers.policy_with(carryover_months: 4, first_cap_days: 3)
+  career = Career { rows, as_of: date("2025-04-30"), policy }
+  expect compare(career.history(), career.policy, career.as_of).parting?.cause
     == on("2025-04-18", :vacation(1))
-  check_cause(career, career.policy())
+  check_cause(career, career.policy)
 }
 
 test "the old module is refused if only what expired differs, and no vacation could have done it" {
@@ -428,8 +415,8 @@ test "when carryover expires, the year's first vacation is named" (
 
 test "where only what expired differs, a vacation that left it different is named" (seed: u64) {
   career = careers.changing_before_expiry(seed)
-  policy = career.policy()
-  found = compare(career.history(), policy, career.as_of()).parting else return
+  policy = career.policy
+  found = compare(career.history(), policy, career.as_of).parting else return
   if differing_figures(found.month.figures) != ["expired"] { return }
   expect found.cause.change is :vacation(_)
 
@@ -464,7 +451,7 @@ test "an anniversary on a leave's first day is named if only its higher cap part
 // Nobody earns anything on terms that begin with a leave, so all that they can do is set a cap.
 test "a change on a leave's first day is named only for the cap that it sets" (seed: u64) {
   career = careers.leaving_on_a_change(seed)
-  found = compare(career.history(), career.policy(), career.as_of()).parting else return
+  found = compare(career.history(), career.policy, career.as_of).parting else return
   leave = Event { date: found.cause.date, change: :leave }
   day = last_day_of(found.month.year_month(), career)
   events = old.timeline(career.history(), day)
@@ -476,12 +463,12 @@ test "a change on a leave's first day is named only for the cap that it sets" (s
       and leave.date.year_month() == found.month.year_month()
       and leave.date.day != 1 {
     unchanged = events.filter(event => event.date != leave.date or event == leave)
-    expect by_old.lost_to_cap > 0 and gaps(unchanged, career.policy(), day).last() == 0
+    expect by_old.lost_to_cap > 0 and gaps(unchanged, career.policy, day).last() == 0
     return
   }
 
   // Or else it's a lower cap, which would take something.
   with_it = events.filter(event => event.date <= leave.date)
   without_it = with_it.filter(event => event != found.cause)
-  expect lost_by_old(with_it, career.policy(), day) > lost_by_old(without_it, career.policy(), day)
+  expect lost_by_old(with_it, career.policy, day) > lost_by_old(without_it, career.policy, day)
 }

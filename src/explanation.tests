@@ -1,5 +1,5 @@
 import random
-import ./careers { Career }
+import ./careers { Draw }
 import ./comparison { Comparison }
 import ./ledger { Totals }
 import ./models
@@ -185,18 +185,18 @@ test "the lines that stay are those of the model, in a crowded table" (seed: u64
   expect without_canceling_pairs(lines) == models.uncanceled(lines)
 }
 
-test "every explanation agrees with a model that goes day by day" (drawn: Career, seed: u64) {
+test "every explanation agrees with a model that goes day by day" (drawn: Draw, seed: u64) {
   set_time_limit(120s)
-  career = each(drawn, careers.busy(seed), careers.near_the_cap(seed))
-  compared = comparison.compare(career.history(), career.policy(), career.as_of(), explain: true)
+  career = each(drawn.career(), careers.busy(seed), careers.near_the_cap(seed))
+  compared = comparison.compare(career.history(), career.policy, career.as_of, explain: true)
   expect compared.explanation == models.explained(career)
 }
 
-test "asking for an explanation changes nothing else" (drawn: Career, seed: u64) {
+test "asking for an explanation changes nothing else" (drawn: Draw, seed: u64) {
   set_time_limit(120s)
-  career = each(drawn, careers.busy(seed), careers.near_the_cap(seed))
-  compared = comparison.compare(career.history(), career.policy(), career.as_of(), explain: true)
-  expect comparison.compare(career.history(), career.policy(), career.as_of())
+  career = each(drawn.career(), careers.busy(seed), careers.near_the_cap(seed))
+  compared = comparison.compare(career.history(), career.policy, career.as_of, explain: true)
+  expect comparison.compare(career.history(), career.policy, career.as_of)
     == Comparison { ..compared, explanation: none }
 }
 

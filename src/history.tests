@@ -1,5 +1,5 @@
 import random
-import ./careers { Career }
+import ./careers { Draw }
 import ./samples { on }
 
 const ann_is_hired = "ann,{samples.hire}"
@@ -54,8 +54,8 @@ test "two weeks from the same day are refused, after the hire's day too" {
 }
 
 // The models of both formulas start from what `parse` returns, so they can't catch a slip in it.
-test "a career's rows are read as they're written, in any order" (drawn: Career, seed: u64) {
-  rows = each(drawn, careers.busy(seed)).rows()
+test "a career's rows are read as they're written, in any order" (drawn: Draw, seed: u64) {
+  rows = each(drawn.career(), careers.busy(seed)).rows
   var shuffled = rows.map(row => "ann,{row}")
   var rng = random.new(seed)
   rng.shuffle(edit shuffled)
@@ -133,7 +133,7 @@ fn exported(spares: Spares, seed: u64) -> List<List<Text>> {
   }
 
   var lines: List<List<Text>> = [header]
-  for row in careers.busy(seed).rows() {
+  for row in careers.busy(seed).rows {
     var cells = "ann,{row}".split(',').map(cell => "{cell}")
     cells[3].add("," + " ".repeat(rng.below(3)))
     lines.push(cells + spares.map(_ => "5"))

@@ -132,8 +132,8 @@ test "the printed totals and review list are those of the models" (seed: u64) wi
   by_old = models.old_formula(career).reversed()[0]
   by_new = models.new_formula(career).reversed()[0]
   balances = both(by_old.remaining, by_new.remaining)
-  rows = "employee,date,event,hours\n" + career.rows().map(row => "ann,{row}").join("\n")
-  ran = report(rows, "--as-of {career.as_of()}", json.encode(career.policy()))
+  rows = "employee,date,event,hours\n" + career.rows.map(row => "ann,{row}").join("\n")
+  ran = report(rows, "--as-of {career.as_of}", json.encode(career.policy))
   lines = ran.stdout.lines().map(line => line.words().list().join(" "))
 
   top = lines.find("Since the hire Old New") else panic("a statement has its totals")

@@ -12,12 +12,12 @@ import ./policy { Policy, WeeklyMinutes }
 // minute with the day after which it expires.
 pub fn new_formula(career: Career) -> List<Totals> {
   events = career.history().events
-  policy = career.policy()
+  policy = career.policy
   hired = career.hired()
   var minutes = Deque<Date>(), months = List<Totals>()
   var weekly = 0, is_on_leave = false, days_served = 0, years = 0
   var exact = 0, earned = 0, taken = 0, expired = 0, lost_to_cap = 0, owed = 0
-  for today in hired.through(career.as_of()) {
+  for today in hired.through(career.as_of) {
     for event in events.filter(event => event.date == today) {
       match event.change {
         :hired(week) | :hours(week) => weekly = week
@@ -60,7 +60,7 @@ pub fn new_formula(career: Career) -> List<Totals> {
       expired += 1
     }
 
-    if today == month_end or today == career.as_of() {
+    if today == month_end or today == career.as_of {
       months.push(Totals { earned, taken, expired, lost_to_cap, remaining: minutes.size - owed })
     }
   }
@@ -74,7 +74,7 @@ pub fn anniversaries(career: Career) -> List<Date> {
   events = career.history().events
   hired = career.hired()
   var found = List<Date>(), days_served = 0
-  for today in hired.through(career.as_of()) {
+  for today in hired.through(career.as_of) {
     year = hired.year + found.size + 1
     due = Date.of(year, hired.month, hired.day) else Date { year, month: 3, day: 1 }
     if days_served == time.days_between(hired, due) { found.push(today) }
@@ -90,12 +90,12 @@ pub fn anniversaries(career: Career) -> List<Date> {
 // This stacks up every single minute with the year in which it was earned, the newest on top.
 pub fn old_formula(career: Career) -> List<Totals> {
   events = career.history().events
-  policy = career.policy()
+  policy = career.policy
   service = anniversaries(career)
   var minutes = List<Int>(), months = List<Totals>()
   var exact = 0, earned = 0, taken = 0, expired = 0, lost_to_cap = 0, owed = 0
-  for month in career.hired().year_month().through(career.as_of().year_month()) {
-    days = career.hired().through(career.as_of()).filter(day => day.year_month() == month)
+  for month in career.hired().year_month().through(career.as_of.year_month()) {
+    days = career.hired().through(career.as_of).filter(day => day.year_month() == month)
 
     // The whole month has the terms of its first day.
     var weekly = 0, is_on_leave = false
@@ -149,10 +149,10 @@ pub fn explained(career: Career) -> Explanation {
   by_new = new_formula(career)
   events = career.history().events
   service = anniversaries(career)
-  policy = career.policy()
-  every_day = career.hired().through(career.as_of())
+  policy = career.policy
+  every_day = career.hired().through(career.as_of)
   var agreed_on: Date? = none, lines = List<Line>(), listed = 0, in_all = 0
-  for at, month in career.hired().year_month().through(career.as_of().year_month()) {
+  for at, month in career.hired().year_month().through(career.as_of.year_month()) {
     days = every_day.filter(day => day.year_month() == month)
     (first, last) = (days[0], days[days.size - 1])
     opening = terms_on(first, events, service, policy)

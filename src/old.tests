@@ -1,4 +1,4 @@
-import ./careers { Career }
+import ./careers { Draw }
 import ./models
 import ./samples { date, hire, history_of, on, sample_policy }
 
@@ -38,9 +38,9 @@ test "every kind of event reaches the old formula" {
   }
 }
 
-test "anniversaries agree with a count of the days served" (drawn: Career, seed: u64) {
-  career = each(drawn, careers.busy(seed))
-  events = timeline(career.history(), career.as_of())
+test "anniversaries agree with a count of the days served" (drawn: Draw, seed: u64) {
+  career = each(drawn.career(), careers.busy(seed))
+  events = timeline(career.history(), career.as_of)
   var expected = List<Event>()
   for at, day in models.anniversaries(career) {
     expected.push(Event { date: day, change: :anniversary(at + 1) })
@@ -50,10 +50,10 @@ test "anniversaries agree with a count of the days served" (drawn: Career, seed:
   expect events.filter(event => event.change is not :anniversary(_)) == career.history().events
 }
 
-test "every old balance agrees with a model that tracks single minutes" (drawn: Career, seed: u64) {
-  career = each(drawn, careers.busy(seed))
-  events = timeline(career.history(), career.as_of())
-  expect monthly_totals(events, career.policy(), career.as_of()) == models.old_formula(career)
+test "every old balance agrees with a model that tracks single minutes" (drawn: Draw, seed: u64) {
+  career = each(drawn.career(), careers.busy(seed))
+  events = timeline(career.history(), career.as_of)
+  expect monthly_totals(events, career.policy, career.as_of) == models.old_formula(career)
 }
 
 test "anniversaries that can't be right are refused" {
