@@ -6,10 +6,12 @@ const ann_is_hired = "ann,{samples.hire}"
 
 fn read(rows: [Str]) -> List<History> { parse("employee,date,event,hours\n" + rows.join("\n")) }
 
-fn refusal(rows: [Str]) -> Text {
-  _ = read(rows) catch e { return "{e}" }
+fn file_refusal(lines: [Str]) -> Text {
+  _ = parse(lines.join("\n")) catch e { return "{e}" }
   "accepted"
 }
+
+fn refusal(rows: [Str]) -> Text { file_refusal(["employee,date,event,hours"][..] + rows) }
 
 test "rows are sorted by employee, date and kind" {
   rows = [
@@ -117,6 +119,39 @@ test "an unknown event or an impossible date is refused" {
 
 test "a file without the columns is refused" {
   expect parse(each("", "name,day\n", ann_is_hired)) fails BadRow { line: 1, problem: :no_header }
+}
+
+test "of several bad rows, a decimal comma is named, then a malformed row, then a contradiction" {
+  lines = [
+    each("employee,date,event,hours,", "employee, date, event, hours,"),
+    "Nat,2026-01-01,hired,40,",
+    "Nat,2026-01-05,returned,,",
+    "Nat,2026-02-02,leave,8,",
+    "Nat,2026-03-02,hours,37,5",
+  ]
+
+  expect file_refusal(lines).starts_with("line 5: the unnamed column")
+  expect file_refusal(lines[..4]) == "line 4: hours must be empty for this event"
+  expect file_refusal(lines[..3]).starts_with("line 3: the employee wasn't on unpaid leave")
+}
+
+test "of several contradictions, the earliest of the file's first such employee is named" {
+  expect refusal([
+    "bo,2023-01-01,hired,40",
+    "ann,2023-01-01,returned,",
+    "bo,2023-06-01,returned,",
+    "bo,2023-02-01,hired,40",
+  ]) == "line 5: the employee has already been hired"
+}
+
+test "a stray quote is named ahead of earlier rows only if the header needs trimming" {
+  rows = ["Nat,2026-02-02,leave,8", `Nat,2026-03-02,"hours"x,37`]
+  expect parse((["employee, date,event,hours"][..] + rows).join("\n")) fails csv.ParseError {
+    line: 3,
+    ..,
+  }
+
+  expect read(rows) fails BadRow { line: 2, problem: :unwanted_hours }
 }
 
 type Spare = unnamed | named

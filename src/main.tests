@@ -21,9 +21,10 @@ const staff = """
 const to_june = "--as-of 2023-06-30"
 const usual_files = "staff.csv --policy policy.json"
 
-fn capped_at(days: Int) -> Text {
+fn capped_at(days: Int, carryover_months: Int = 3, days_per_year: Int = 24) -> Text {
   """
-    \{"carryover_months": 3, "tiers": [\{"from_years": 0, "days_per_year": 24, "cap_days": {days}}]}
+    \{"carryover_months": {carryover_months},
+      "tiers": [\{"from_years": 0, "days_per_year": {days_per_year}, "cap_days": {days}}]}
     """
 }
 
@@ -127,6 +128,69 @@ test "a vacation that spans an expiry is charged in full on its date, unless it'
     == ["24:00 64:00", "8:00 48:00", "24:00 40:00", "32:00 48:00"]
 }
 
+test "someone who was hired on 29 February reaches a tier on 1 March" with scenarios {
+  rows = """
+    employee,date,event,hours
+    Ada,2024-02-29,hired,40
+    Ada,2024-12-02,vacation,160
+    Ada,2025-12-01,vacation,192
+    """
+
+  ran = report(rows, "--as-of 2026-04-30")
+  expect printed(ran, "2026-03-01") == ["2026-04-30 40:00 30 320:00"]
+  expect printed(ran, "Closing balance") == ["72:00 72:00"]
+}
+
+test "equal falls are listed by name, even from a balance below zero" with scenarios {
+  rows = """
+    employee,date,event,hours
+    Ben,2026-01-01,hired,40
+    Ben,2026-02-02,vacation,120
+    Ben,2026-04-16,leave,
+    Cas,2026-01-01,hired,40
+    Cas,2026-04-16,leave,
+    Dov,2026-01-01,hired,40
+    Dov,2026-04-16,hours,20
+    Eli,2026-05-01,hired,40
+    """
+
+  expect report(rows, "--as-of 2026-04-30").stdout.ends_with("""
+    == For review: 3 of 3 balances would fall ==
+
+    Employee     Old     New  Fall  Parted
+    Ben       -56:00  -64:00  8:00  2026-04
+    Cas        64:00   56:00  8:00  2026-04
+    Dov        64:00   60:00  4:00  2026-04
+
+    """)
+}
+
+test "a statement has a line for each year's carryover" with scenarios {
+  rows = """
+    employee,date,event,hours
+    Fin,2024-01-01,hired,40
+    Fin,2024-06-01,leave,
+    Fin,2024-07-17,returned,
+    Fin,2025-08-04,vacation,80
+    """
+
+  rules = """
+    \{"carryover_months": 15, "tiers": [
+      \{"from_years": 0, "days_per_year": 24, "cap_days": 90},
+      \{"from_years": 2, "days_per_year": 30, "cap_days": 90}]}
+    """
+
+  ran = report(rows, "--as-of 2026-03-15 --explain", rules)
+  expect printed(ran, "It includes") == [
+    "87:44 carried over from 2024, to be taken by 2026-03-31.",
+    "192:00 carried over from 2025, to be taken by 2027-03-31.",
+  ]
+
+  // The leave put the anniversary back by its 46 days.
+  expect printed(ran, "2026-02-16")
+    == ["2026-03-15 40:00 30 720:00", "2026-02-28 earned with new seniority 7:26 9:17 +1:51"]
+}
+
 test "the printed totals and review list are those of the models" (seed: u64) with scenarios {
   career = careers.busy(seed)
   by_old = models.old_formula(career).reversed()[0]
@@ -167,6 +231,38 @@ test "bad input is refused, and nothing is printed" with scenarios {
     == refused("staff.csv: line 8: the employee wasn't on unpaid leave before this date")
   expect report(bad_rows, to_june, `{"carryover_months": 3, "tiers": []}`)
     == refused(`policy.json: "tiers": must begin with a tier from 0 years`)
+}
+
+test "a row after the given day is still checked" with scenarios {
+  rows = """
+    employee,date,event,hours
+    Mo,2026-03-09,vacation,8
+    Mo,2026-01-01,hired,40
+    Mo,2026-03-02,leave,
+    """
+
+  expect report(rows, "--as-of 2026-01-31")
+    == refused("staff.csv: line 2: the employee is on unpaid leave on this date")
+}
+
+test "columns and rows may be in any order, with quotes, CR LF and a repeated vacation"
+    with scenarios {
+  rows = [
+    "hours,event,date,employee",
+    `8,vacation,2025-11-03,"Lund, Liv"`,
+    `,leave,2025-09-16,"Lund, Liv"`,
+    `,returned,2025-10-01,"Lund, Liv"`,
+    `40,hired,2025-01-01,"Lund, Liv"`,
+    `,returned,2025-09-16,"Lund, Liv"`,
+    `8,vacation,2025-11-03,"Lund, Liv"`,
+    `,leave,2025-09-01,"Lund, Liv"`,
+  ].join("\r\n")
+
+  ran = report(rows, "--as-of 2026-01-15", policy_json.replace(`months": 3`, `months": 0`))
+  expect headings(ran)[0] == "== Lund, Liv: vacation to the end of 2026-01-15 =="
+  expect printed(ran, "2025-09-01") == ["2025-09-30 40:00 unpaid leave 240:00"]
+  expect printed(ran, "Taken") == ["16:00 16:00"]
+  expect printed(ran, "Closing balance") == ["7:44 7:44"]
 }
 
 test "a decimal comma is refused, if the column after the hours has no name" with scenarios {
@@ -314,6 +410,63 @@ test "of two vacations after a cut in hours, the first is named for what expired
 
   expect printed(report(rows, "--as-of 2026-04-30"), "The cause:")
     == ["on 2026-03-01, 100:00 of vacation was taken."]
+}
+
+test "near the cap, a leave or its day's new hours are named, and at the cap, the return"
+    with scenarios {
+  rows = """
+    employee,date,event,hours
+    Hob,2025-01-01,hired,40
+    Hob,2026-05-01,vacation,26
+    Hob,2026-06-03,hours,48
+    Hob,2026-06-03,leave,
+    Hob,2026-06-05,returned,
+    Ike,2025-01-01,hired,40
+    Ike,2026-06-03,hours,48
+    Ike,2026-06-03,leave,
+    Ike,2026-06-10,returned,
+    Jan,2025-01-01,hired,40
+    Jan,2026-05-01,vacation,26
+    Jan,2026-06-03,leave,
+    Jan,2026-06-10,returned,
+    Jan,2026-06-11,vacation,8
+    """
+
+  ran = report(rows, "--as-of 2026-06-30", policy_json.replace(`months": 3`, `months": 24`))
+  expect printed(ran, "The cause:") == [
+    "on 2026-06-03, the working week changed to 48:00.",
+    "on 2026-06-10, work resumed after unpaid leave.",
+    "on 2026-06-03, unpaid leave began.",
+  ]
+}
+
+test "a cut in hours is named where earnings differ as well as what expired" with scenarios {
+  rows = """
+    employee,date,event,hours
+    Dee,2025-01-01,hired,40
+    Dee,2026-02-01,hours,20
+    Dee,2026-02-01,vacation,120
+    Dee,2026-03-16,hours,24
+    """
+
+  expect printed(report(rows, "--as-of 2026-03-31"), "The cause:")
+    == ["on 2026-02-01, the working week changed to 20:00."]
+}
+
+test "a minute of rounding is given its cause, though the balances agree again" with scenarios {
+  rows = """
+    employee,date,event,hours
+    Gia,2023-01-01,hired,37:30
+    Gia,2024-07-10,leave,
+    Gia,2024-07-12,returned,
+    Gia,2024-10-01,vacation,75
+    """
+
+  rules = capped_at(30, carryover_months: 36, days_per_year: 25)
+  ran = report(rows, "--as-of 2025-06-30 --explain", rules)
+  expect printed(ran, "The cause:") == ["on 2024-07-10, unpaid leave began."]
+  expect printed(ran, "Closing balance") == ["225:00 225:00", "165:38 165:37"]
+  expect ran.stdout.contains("There is no difference to explain.")
 }
 
 // The explanation's lines.
@@ -475,6 +628,31 @@ test "a fall can come from the cap alone" with scenarios {
 
     Employee    Old    New   Fall  Parted   Mainly
     Jo        56:00  45:20  10:40  2026-09  cap
+
+    """
+}
+
+test "a fall can come from expiry alone" with scenarios {
+  rows = """
+    employee,date,event,hours
+    Kai,2023-01-01,hired,40
+    Kai,2024-02-05,vacation,8
+    Kai,2025-06-16,leave,
+    Kai,2025-07-01,returned,
+    Kai,2025-09-01,vacation,4
+    """
+
+  expect explanations(rows, "--as-of 2026-06-30", capped_at(120, carryover_months: 18)) == """
+    Since the balances last agreed, on 2026-05-31:
+
+    From        To          Reason                Old     New  Change
+    2026-06-30  2026-06-30  expired from 2024  184:00  188:00   -4:00
+                            in all                              -4:00
+
+    == For review: 1 of 1 balance would fall ==
+
+    Employee     Old     New  Fall  Parted   Mainly
+    Kai       284:00  280:00  4:00  2026-06  expiry
 
     """
 }
