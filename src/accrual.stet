@@ -3,7 +3,7 @@ part proofs/accrual
 
 import time { Date, DayNumber }
 import ./diary { Day, months_before }
-import ./history { Event, is_career }
+import ./events { Event, is_career }
 import ./ledger { Ledger, Minutes, Totals, adds_up, parts_per_minute }
 import ./periods { Period, Terms, are_unbroken }
 import ./policy { Policy }

@@ -4,7 +4,7 @@ part proofs/cause
 
 import time { Date }
 import ./accrual { daily_parts }
-import ./history { Event, is_career, is_timeline }
+import ./events { Event, is_career, is_timeline }
 import ./ledger { Totals, parts_per_minute }
 import ./monthly { Both, Figures, Month, are_figures_of }
 import ./old

@@ -2,8 +2,9 @@
 import time { Date }
 import ./accrual
 import ./cause { Parting, blames_a_change_for_expiry, blames_a_change_for_leave, is_first_parting }
+import ./events { Event, is_timeline }
 import ./explanation { Explanation }
-import ./history { Event, History, is_timeline }
+import ./history { History }
 import ./ledger { Lot, Totals, adds_up }
 import ./monthly { Both }
 import ./old

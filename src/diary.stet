@@ -1,7 +1,7 @@
 // The rules of the new formula, stated for a whole career. A diary has what happened on each day
 // from the hire on. Only proofs keep one, and `accrual.accrue` claims that it follows these rules.
 import time { Date }
-import ./history { Event }
+import ./events { Event }
 import ./ledger { Totals, parts_per_minute }
 import ./periods { Terms }
 import ./policy { Policy }

@@ -2,7 +2,7 @@
 import time { Date, YearMonth }
 import ./accrual
 import ./careers
-import ./history { Event }
+import ./events { Event }
 import ./ledger { Totals }
 import ./monthly { Both, Figures }
 import ./old

@@ -2,8 +2,8 @@
 // program, and each formula gives its running totals at the end of every month.
 import time { Date }
 import ./careers { Career }
+import ./events { Event }
 import ./explanation { Explanation, Line, Reason }
-import ./history { Event }
 import ./ledger { Totals }
 import ./periods { Terms }
 import ./policy { Policy, WeeklyMinutes }

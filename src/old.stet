@@ -2,7 +2,8 @@
 // the port.
 import glue
 import time { Date }
-import ./history { Event, History, is_timeline }
+import ./events { Event, is_timeline }
+import ./history { History }
 import ./ledger { Totals }
 import ./policy { Policy }
 

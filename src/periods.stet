@@ -1,6 +1,6 @@
 // Cuts a timeline into periods, each with one set of terms.
 import time { Date, DayNumber }
-import ./history { Change, Event, is_timeline }
+import ./events { Change, Event, is_timeline }
 import ./policy { Policy, Tier, WeeklyMinutes }
 
 pub data Terms { weekly: WeeklyMinutes, tier: Tier, is_on_leave: Bool }

@@ -1,6 +1,7 @@
 // Values that the tests of several modules share.
 import time
-import ./history { Change, Event, History }
+import ./events { Change, Event }
+import ./history { History }
 import ./policy { Policy }
 
 // On a 40-hour week, the first tier earns 16 hours a month and is capped at 240.

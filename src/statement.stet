@@ -4,8 +4,8 @@ import time { Date }
 import unicode
 import ./cause { Parting }
 import ./comparison { Comparison }
+import ./events { Change }
 import ./explanation { Explanation, Reason }
-import ./history { Change }
 import ./hours
 import ./ledger { Totals }
 import ./monthly { Both, Figures }

@@ -2,7 +2,7 @@
 import time { Date }
 import ./careers
 import ./cause { Parting }
-import ./history { Event }
+import ./events { Event }
 import ./measures { carries_a_fraction, forfeits_nothing, gaps, gaps_apart_from_the_cap }
 import ./monthly { Both }
 import ./policy { Policy }
