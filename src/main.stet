@@ -8,6 +8,7 @@ import system
 import time { Date }
 import ./comparison { Comparison }
 import ./history { History }
+import ./history_file
 import ./policy { Policy }
 import ./review
 import ./statement
@@ -44,10 +45,10 @@ fn read_policy(file: cli.File) -> Policy {
 // Returns the histories of those who get a statement.
 fn read_histories(options: Options) -> List<History> {
   text = read_text(options.history)
-  var histories = history.parse(text) catch e { fail bad_input("{options.history}: {e}") }
+  var histories = history_file.parse(text) catch e { fail bad_input("{options.history}: {e}") }
   histories.retain(each => each.events[0].date <= options.as_of)
   if options.employee is some(given) {
-    name = history.trim_spaces(given)
+    name = history_file.trim_spaces(given)
     histories.retain(each => each.employee == name)
     if histories.is_empty() {
       fail bad_input("nobody named {name} was hired by {options.as_of}")

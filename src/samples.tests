@@ -2,6 +2,7 @@
 import time
 import ./events { Change, Event }
 import ./history { History }
+import ./history_file
 import ./policy { Policy }
 
 // On a 40-hour week, the first tier earns 16 hours a month and is capped at 240.
@@ -24,6 +25,6 @@ pub fn on(day: Str, change: Change) -> Event { Event { date: date(day), change }
 // Reads one employee's rows, such as "2023-01-01,hired,40".
 pub fn history_of(rows: [Str]) -> History {
   text = "employee,date,event,hours\n" + rows.map(row => "ann,{row}").join("\n")
-  histories = history.parse(text) catch e { panic("a sample history is refused: {e}") }
+  histories = history_file.parse(text) catch e { panic("a sample history is refused: {e}") }
   histories[0]
 }

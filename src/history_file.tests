@@ -1,5 +1,6 @@
 import random
 import ./careers { Draw }
+import ./history { Conflict, Contradiction }
 import ./samples { on }
 
 const ann_is_hired = "ann,{samples.hire}"
@@ -33,10 +34,8 @@ test "rows are sorted by employee, date and kind" {
     on("2023-03-01", :vacation(480)),
   ]
 
-  expect read(rows) == [
-    History { employee: "ann", events: copy events[..] },
-    History { employee: "bo", events: [on("2023-05-01", :hired(2250))] },
-  ]
+  expect read(rows).map(each => (each.employee, each.events))
+    == [("ann", copy events[..]), ("bo", [on("2023-05-01", :hired(2250))])]
   expect read(rows.reversed()) == read(rows)
 }
 
@@ -85,7 +84,7 @@ fn as_row(event: Event) -> Text {
   "{event.date},{rest}"
 }
 
-test "a bad row is refused with its line" {
+test "a malformed row is refused with its line" {
   (row, problem) = each(
     (" ,2023-02-01,leave,", Problem.no_employee),
     ("bo,0000-02-01,hired,40", Problem.year_zero),
@@ -95,14 +94,21 @@ test "a bad row is refused with its line" {
     ("ann,2023-02-01,vacation,0", Problem.bad_vacation),
     ("ann,2023-02-01,vacation,8784:01", Problem.bad_vacation),
     ("ann,2023-02-01,leave,8", Problem.unwanted_hours),
-    ("ann,2022-12-31,vacation,8", Problem.not_hired),
-    ("Ann,2023-02-01,vacation,8", Problem.not_hired),
-    ("ann,2023-02-01,hired,40", Problem.hired_twice),
-    ("ann,2023-01-01,hours,20", Problem.two_weeks),
-    ("ann,2023-02-01,returned,", Problem.not_on_leave),
   )
 
   expect read([ann_is_hired, row]) fails BadRow { line: 3, problem }
+}
+
+test "a row that contradicts another is refused with its line" {
+  (row, conflict) = each(
+    ("ann,2022-12-31,vacation,8", Conflict.not_hired),
+    ("Ann,2023-02-01,vacation,8", Conflict.not_hired),
+    ("ann,2023-02-01,hired,40", Conflict.hired_twice),
+    ("ann,2023-01-01,hours,20", Conflict.two_weeks),
+    ("ann,2023-02-01,returned,", Conflict.not_on_leave),
+  )
+
+  expect read([ann_is_hired, row]) fails Contradiction { line: 3, conflict }
 }
 
 test "nobody takes vacation or more leave during unpaid leave" {
