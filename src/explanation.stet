@@ -1,5 +1,7 @@
 // Breaks the difference between an employee's two balances into lines, month by month. It works
 // from the periods and each month's figures, so neither formula is run again.
+part proofs/explanation
+
 import time { Date, DayNumber }
 import ./accrual { daily_parts }
 import ./diary
@@ -35,60 +37,11 @@ pub data Line { first: Date, last: Date, reason: Reason, by_old: Int, by_new: In
 // `agreed_on` is the last day on which the balances were compared and found equal.
 pub data Explanation { agreed_on: Date?, lines: List<Line>, rounding: Int, in_all: Int }
 
-// Earning more by the new formula raises its balance, and losing more lowers it.
-spec fn gain(line: Line) -> Int {
-  (line.by_new - line.by_old) * if line.reason is :lost_to_cap | :expired(_) { -1 } else { 1 }
-}
-
-spec fn sum_of(lines: [Line]) -> Int { lines.sum(line => gain(line)) }
-
-// Says that the lines add up to the difference, with at most a minute of rounding for each period.
-pub spec fn Explanation.accounts_for(self, difference: Int, period_count: Int) -> Bool {
-  @in_all == difference
-    and sum_of(@lines) + @rounding == difference
-    and -period_count <= @rounding <= period_count
-}
-
 // Returns what the line adds to the new balance, as against the old one.
 pub fn Line.change(self) -> Int {
   claim result == gain(self)
 
   if @reason is :lost_to_cap | :expired(_) { @by_old - @by_new } else { @by_new - @by_old }
-}
-
-pub fn Explanation.mainly(self) -> Category {
-  claim every other: Category { @sum_under(result) <= @sum_under(other) }
-  claim every other: Category {
-    if Int(other) < Int(result) { @sum_under(result) < @sum_under(other) }
-  }
-
-  // A fall is never put down to something that cost nothing.
-  claim if sum_of(@lines) + @rounding < 0 { @sum_under(result) < 0 }
-
-  proof categories_cover(@lines)
-
-  Category.all.min_by(category => @sum_under(category)) else panic("there are categories")
-}
-
-fn Explanation.sum_under(self, category: Category) -> Int {
-  claim result == if category is :rounding { @rounding } else { share_of(category, @lines) }
-
-  if category is :rounding { return @rounding }
-  @lines.sum(line => if category_of(line.reason) == category { line.change() } else { 0 })
-}
-
-spec fn share_of(category: Category, lines: [Line]) -> Int {
-  lines.sum(line => if category_of(line.reason) == category { gain(line) } else { 0 })
-}
-
-// Each line counts under exactly one category.
-proof fn categories_cover(lines: [Line]) {
-  claim sum_of(lines)
-    == share_of(:leave, lines)
-      + share_of(:hours, lines)
-      + share_of(:seniority, lines)
-      + share_of(:cap, lines)
-      + share_of(:expiry, lines)
 }
 
 // `months` has each month of the periods.
@@ -129,109 +82,6 @@ pub fn explain(periods: [Period], policy: Policy, months: [Month]) -> Explanatio
 
   agreed_on = last_agreed.map(at => months[at].last)
   Explanation { agreed_on, lines: without_canceling_pairs(lines), rounding, in_all }
-}
-
-spec fn cancel(one: Line, other: Line) -> Bool {
-  category_of(one.reason) == category_of(other.reason) and gain(one) == -gain(other)
-}
-
-spec fn has_opposite(line: Line, lines: [Line]) -> Bool {
-  any other in lines { cancel(line, other) }
-}
-
-spec fn none_cancel(lines: [Line]) -> Bool {
-  every one in lines {
-    every other in lines { not cancel(one, other) }
-  }
-}
-
-// Each line cancels the nearest opposite above it that's still there. It cancels only that one, or
-// the lines that stay wouldn't add up.
-fn without_canceling_pairs(lines: [Line]) -> List<Line> {
-  proved require every line in lines { gain(line) != 0 }
-
-  claim none_cancel(result)
-  claim every line in lines { result.has(line) or has_opposite(line, lines) }
-  claim every line in result { lines.has(line) }
-
-  // What's left out cost nothing in the end, under any name, so `mainly` is as it was.
-  claim every category: Category { share_of(category, result) == share_of(category, lines) }
-  claim sum_of(result) == sum_of(lines) by { categories_cover(result) }
-
-  var shown = List<Line?>()
-  var unpaired = Map<(Category, Int), List<Size>>()  // Their positions, by category and change.
-  for at, line in lines {
-    invariant shown.size == at
-    invariant every i, slot in shown {
-      slot == lines[i] or (slot is none and has_opposite(lines[i], lines))
-    }
-
-    invariant is_index_of(unpaired, shown)
-    invariant every a in shown {
-      every b in shown {
-        not (a is some(one) and b is some(other) and cancel(one, other))
-      }
-    }
-
-    invariant every name: Category { shown_share(name, shown) == share_of(name, lines[..at]) }
-
-    category = category_of(line.reason)
-    if unpaired.get_or_insert((category, -line.change()), []).pop() is some(opposite) {
-      shown[opposite] = none
-      shown.push(none)
-    } else {
-      unpaired.get_or_insert((category, line.change()), []).push(at)
-      shown.push(line)
-    }
-  }
-
-  prove every name: Category {
-    share_of(name, shown.filter_map(slot => slot)) == shown_share(name, shown)
-  } by {
-    gaps_add_nothing(name, shown)
-  }
-
-  shown.filter_map(slot => slot)
-}
-
-// Says that `unpaired` has the position of each line that's shown, once, and no other.
-spec fn is_index_of(unpaired: Map<(Category, Int), List<Size>>, shown: [Line?]) -> Bool {
-  has_each = every at, slot in shown {
-    if slot is some(line) {
-      unpaired.get((category_of(line.reason), gain(line))) is some(positions) and positions.has(at)
-    }
-  }
-
-  has_no_other = every key, positions in unpaired {
-    every at in positions {
-      at < shown.size
-        and shown[at] is some(line)
-        and category_of(line.reason) == key.0
-        and gain(line) == key.1
-    }
-  }
-
-  is_in_order = every _, positions in unpaired {
-    every j in 0..positions.size {
-      every i in 0..j { positions[i] < positions[j] }
-    }
-  }
-
-  has_each and has_no_other and is_in_order
-}
-
-spec fn shown_share(category: Category, shown: [Line?]) -> Int {
-  shown.sum(slot => if slot is some(line) and category_of(line.reason) == category {
-    gain(line)
-  } else {
-    0
-  })
-}
-
-proof fn gaps_add_nothing(category: Category, shown: [Line?]) {
-  claim share_of(category, shown.filter_map(slot => slot)) == shown_share(category, shown)
-
-  if shown.size > 0 { gaps_add_nothing(category, shown[..shown.size - 1]) }
 }
 
 // The old formula earns for the whole month on the terms of its first day.
@@ -323,4 +173,66 @@ fn loss_lines(policy: Policy, month: Month) -> List<Line> {
   }
 
   lines
+}
+
+// Each line cancels the nearest opposite above it that's still there. It cancels only that one, or
+// the lines that stay wouldn't add up.
+fn without_canceling_pairs(lines: [Line]) -> List<Line> {
+  proved require every line in lines { gain(line) != 0 }
+
+  claim none_cancel(result)
+  claim every line in lines { result.has(line) or has_opposite(line, lines) }
+  claim every line in result { lines.has(line) }
+
+  // What's left out cost nothing in the end, under any name, so `mainly` is as it was.
+  claim every category: Category { share_of(category, result) == share_of(category, lines) }
+  claim sum_of(result) == sum_of(lines) by { categories_cover(result) }
+
+  var shown = List<Line?>()
+  var unpaired = Map<(Category, Int), List<Size>>()  // Their positions, by category and change.
+  for at, line in lines {
+    invariant shown.size == at and are_uncanceled_of(shown, lines)
+    invariant is_index_of(unpaired, shown)
+    invariant every name: Category { shown_share(name, shown) == share_of(name, lines[..at]) }
+
+    category = category_of(line.reason)
+    if unpaired.get_or_insert((category, -line.change()), []).pop() is some(opposite) {
+      shown[opposite] = none
+      shown.push(none)
+    } else {
+      unpaired.get_or_insert((category, line.change()), []).push(at)
+      shown.push(line)
+    }
+  }
+
+  prove every name: Category {
+    share_of(name, shown.filter_map(slot => slot)) == shown_share(name, shown)
+  } by {
+    gaps_add_nothing(name, shown)
+  }
+
+  shown.filter_map(slot => slot)
+}
+
+// Returns the name under which the lines have the lowest sum.
+pub fn Explanation.mainly(self) -> Category {
+  claim every other: Category { @sum_under(result) <= @sum_under(other) }
+  claim every other: Category {
+    if Int(other) < Int(result) { @sum_under(result) < @sum_under(other) }
+  }
+
+  // For a fall, the lines under that name add up to less than zero. It may still have cost nothing
+  // in the end, as with a leave whose minutes the cap would have taken anyway.
+  claim if sum_of(@lines) + @rounding < 0 { @sum_under(result) < 0 }
+
+  proof categories_cover(@lines)
+
+  Category.all.min_by(category => @sum_under(category)) else panic("there are categories")
+}
+
+fn Explanation.sum_under(self, category: Category) -> Int {
+  claim result == if category is :rounding { @rounding } else { share_of(category, @lines) }
+
+  if category is :rounding { return @rounding }
+  @lines.sum(line => if category_of(line.reason) == category { line.change() } else { 0 })
 }
