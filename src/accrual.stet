@@ -6,7 +6,7 @@ import ./diary { Day, months_before }
 import ./events { Event, is_career }
 import ./ledger { Ledger, Minutes, Totals, adds_up, parts_per_minute }
 import ./periods { Period, Terms, are_unbroken }
-import ./policy { Policy }
+import ./policy { Policy, workdays_per_week }
 
 // `months` has the totals at the end of each month, and the last month ends with the last period.
 pub data Accrual { months: List<Totals>, ledger: Ledger, diary: ProofOnly<List<Day>> }
@@ -127,7 +127,7 @@ fn accrue_days(first: DayNumber, days: [Terms], events: [Event], policy: Policy)
     invariant every at, day in past { follows_the_rules(past[..at], day, events, policy) }
     invariant is_ledger_of(ledger, past)
     invariant offset == days.size
-      or first + offset > 2_932_896
+      or first + offset > calendar_end
       or months_ended == months_before(time.date_of_epoch_day(first + offset))
     invariant every day in past { months_before(day.date) <= months_ended }
     invariant has_live_lots(ledger, months_ended, policy)
@@ -222,8 +222,8 @@ fn is_month_end(date: Date) -> Bool { date.day == time.days_in_month(date.year, 
 pub fn daily_parts(terms: Terms, month_length: Int) -> Int {
   require 28 <= month_length <= 31
 
-  // Twelve whole months earn exactly the year's days, each of which is a fifth of a week.
-  claim result * month_length * 12 * 5
+  // Twelve whole months earn exactly the year's days, each of which is one workday of a week.
+  claim result * month_length * 12 * workdays_per_week
     == if terms.is_on_leave {
       0
     } else {
@@ -231,10 +231,13 @@ pub fn daily_parts(terms: Terms, month_length: Int) -> Int {
     }
 
   if terms.is_on_leave { return 0 }
-  terms.tier.days_per_year * terms.weekly * (parts_per_minute / (5 * 12 * month_length))
+  terms.tier.days_per_year * terms.weekly
+    * (parts_per_minute / (workdays_per_week * 12 * month_length))
 }
 
 fn end_month(edit ledger: Ledger, month: time.YearMonth, policy: Policy) {
+  proved require every lot in ledger.carried { lot.year < month.year }
+
   if month.month == 12 { ledger.close_year(month.year) }
   if policy.year_expiring(month) is some(year) { ledger.expire(year) }
 }

@@ -1,9 +1,12 @@
 // One employee's vacation account, in whole minutes.
 import time
+import ./policy { workdays_per_week }
 
-// Earnings are counted in parts of a minute, so that nothing is ever rounded away. This is 5
-// workdays, times 12 months, times the least number that every length of month divides.
-pub const parts_per_minute = 5 * 12 * 377_580
+// The least number that every length of month divides.
+const common_month_length = 377_580
+
+// Earnings are counted in parts of a minute, so that nothing is ever rounded away.
+pub const parts_per_minute = workdays_per_week * 12 * common_month_length
 
 pub type Minutes = Int where it >= 0
 
@@ -114,7 +117,7 @@ pub fn Ledger.spend(edit self, minutes: Minutes) {
 
 // Turns this year's minutes into carryover. An advance stays owed.
 pub fn Ledger.close_year(edit self, year: time.Year) {
-  require every lot in @carried { lot.year < year }
+  proved require every lot in @carried { lot.year < year }
 
   claim @earned == old @earned and @taken == old @taken and @expired == old @expired
   claim @lost_to_cap == old @lost_to_cap and @balance() == (old self).balance()

@@ -2,7 +2,7 @@
 import json { Json }
 import time
 
-const workdays_per_week = 5
+pub const workdays_per_week = 5
 
 pub type WeeklyMinutes = Int where 0 <= it <= 7 * 24 * 60
 pub type DaysPerYear = Int where 0 <= it <= 366

@@ -1,6 +1,10 @@
 // The terms and lemmas that tie the ledger to the diary, one day at a time.
 part of accrual
 
+// The number of the last day that a Date can hold. No day follows it, so what's said of the next
+// day has to leave it out.
+const calendar_end = Date { year: 9999, month: 12, day: 31 }.day_number()
+
 spec fn days_of(periods: [Period]) -> [Terms] {
   periods.flat_map(period => List.filled(period.days(), period.terms))
 }
@@ -114,7 +118,7 @@ proof fn old_years_carry_on(
 
 // A new month begins exactly on the day after a month's last.
 proof fn next_day(number: DayNumber) {
-  claim number == 2_932_896
+  claim number == calendar_end
     or months_before(time.date_of_epoch_day(number + 1))
       == months_ended_by(time.date_of_epoch_day(number))
 
