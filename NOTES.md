@@ -26,6 +26,8 @@ There are no open questions for the owner.
 
 - A row that's malformed, or that contradicts another, stops the whole run, and its line is named.
   That includes vacation during unpaid leave, and two different working weeks from the same day.
+  Of several, a decimal comma is named first, then any other malformed row, then a contradiction. Broken
+  quotes can be named ahead of them all.
 - Rows after `--as-of` are checked, but don't count, and someone who is hired later gets no statement.
 - A day's events apply in this order: hire or anniversary, return, hours, leave, vacation. The day's
   earnings come after them. A leave that begins on the day of a return continues the earlier leave.

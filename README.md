@@ -1,14 +1,31 @@
 # Vacation Earned to Date
 
-Works out each employee's vacation balance by the old formula and by a new one. Each employee gets a
-statement with both balances, the month in which they first part, and the event that did it. Anyone
-whose balance would fall is listed for review at the end.
+This command is for an employer who is replacing an old vacation formula with a new one, and has to
+show staff what that does to their balances. It reads everyone's employment history, and works out
+each balance by both formulas. Each employee gets a statement with both balances, the month in which
+they first part, and the event that did it. Anyone whose balance would fall is listed for review.
 
-    stet release    # needs Python 3.11 or later and a C compiler; ship all of out/
+## Running it
+
+To build it, you need Stet, Python 3.11 or later and a C compiler. Run these from the project's top
+folder. The first builds the command in out/, and the second reports on three sample employees.
+
+    stet release
     out/main sample/staff.csv --policy sample/policy.json --as-of 2026-12-31
+
+The report has a statement for each of them, and it ends with the review list:
+
+    == For review: 2 of 3 balances would fall ==
+
+    Employee     Old     New   Fall  Parted
+    Ann Berg  112:00  101:09  10:51  2026-05
+    Bo Chen    63:45   63:27   0:18  2025-03
+
+To print one statement and no review list, name the employee:
+
     out/main sample/staff.csv --policy sample/policy.json --as-of 2026-12-31 --employee "Bo Chen"
 
-The last command prints one statement, and no review list. Part of it reads:
+That statement ends with where and why the balances first parted:
 
     The balances first part in March 2025.
     The cause: on 2025-02-17, 22:30 of vacation was taken.
@@ -20,39 +37,11 @@ The last command prints one statement, and no review list. Part of it reads:
     Lost to the cap   0:00   0:00
     Closing balance  22:30  45:00
 
-The exit code is 0 for a report, even if people are listed for review, 1 if the old module fails, 2
-for bad input or a missing part of out/, 3 if output was lost, and 101 for a crash, as when Python is
-killed. 10,000 employees with 2.4 million rows take a minute or two, mostly in Python. Each row
-between a cause and its parting costs a replay, so carryover that lasts for years makes a run several
-times slower.
-
-## Explaining today's difference
-
-With `--explain`, which also works with `--employee`, each statement ends with all that has made the
-balances differ since a month last closed with them equal. That adds little to a run's time.
-
-    Since the balances last agreed, on 2026-04-30:
-
-    From        To          Reason                    Old   New  Change
-    2026-05-11  2026-05-31  earned on unpaid leave  10:50  0:00  -10:50
-                            rounding                              -0:01
-                            in all                               -10:51
-
-| Reason | Old and New are |
-|-|-|
-| `earned` on or after unpaid leave, or with new hours, seniority or both | what those days earn on the terms of the month's first day, and on their own, to the nearest minute |
-| `lost to the cap` | what each formula lost in that month |
-| `expired from` a year | what expired by each formula that night |
-
-Change is what a line adds to the new balance, as against the old, and `rounding` is what the lines
-leave over. The review list gains the column `Mainly`, which names what cost the most in all: `leave`,
-`hours`, `seniority`, `cap`, `expiry` or `rounding`.
-
-Two lines that count under the same name, and whose Changes are exact opposites, cancel, and both are
-left out, as when the same time just expired a year later. Each line cancels only the nearest opposite
-above it that's still there, so of `-2:00`, `-2:00` and `+2:00`, the first stays.
+To use the command on another machine, copy all of out/.
 
 ## Input
+
+The command reads two files, a history and a policy, and counts to the end of the `--as-of` day.
 
 The history is a CSV file with the columns `employee`, `date`, `event` and `hours`. Its rows may be
 in any order. Times are written as `40` or `37:30`, both here and in the statements.
@@ -96,18 +85,24 @@ leave puts the later anniversaries back by a day. In both, a whole month earns a
 | The cap | cuts the balance at the month's end | only stops earnings, day by day |
 | Vacation is paid from | the newest days | the oldest days |
 
-To find the cause, the command replays both formulas without the latest events, leaving out one more
-each time, until that month's balances agree, or the figures that differ in it do. It names the last
-event to go. If that difference was already there on the day before the event, it searches again as of
-that day. A difference of one minute in earnings can come from rounding, so that's traced to the
-change that left the formulas a part of a minute apart.
+## The named cause
 
-Where a leave's days part the balances, the leave is named, and not new hours or an anniversary on its
-first day. Such a change is named only for the cap that it sets. If only what expired differs, the cause
-is a vacation that the old formula paid from newer days.
+The balances are compared at the end of each month, and on the `--as-of` day. For the first month in
+which they differ, the statement names one event as the cause. The command finds it by these rules,
+which src/cause.stet applies in this order:
 
-The named cause is a single event, and it has two known limits. To see what makes up the difference,
-use `--explain`.
+1. A difference of one minute in earnings can come from rounding, so it's traced to the change that
+   left the formulas a part of a minute apart.
+2. For any other difference, the command replays both formulas without the latest events, leaving out
+   one more each time, until that month's balances agree, or the figures that differ in it do. It names
+   the last event to go. If that difference was already there on the day before the event, it searches
+   again as of that day.
+3. If only what expired differs, the cause is a vacation that the old formula paid from newer days.
+4. Where a leave's days part the balances, the leave is named, and not new hours or an anniversary on
+   its first day. Such a change is named only for the cap that it sets.
+
+The named cause has two known limits. To see what makes up the difference, use `--explain`, which the
+next section describes.
 
 - **A cut in hours can be named for what a vacation did,** if earnings differ in that month as well as
   what expired. With the sample policy, someone is hired on 2025-01-01 at 40 hours, goes to 20 and
@@ -117,11 +112,64 @@ use `--explain`.
   the leave's first day. The leave costs them nothing, and the balances part once they're back and
   earning under the higher cap.
 
+## Explaining today's difference
+
+With `--explain`, each statement ends with all that has made the balances differ since a month last
+closed with them equal, or since the hire if none has. It works with `--employee` or without it.
+
+    out/main sample/staff.csv --policy sample/policy.json --as-of 2026-12-31 --employee "Ann Berg" --explain
+
+That statement ends with this table:
+
+    Since the balances last agreed, on 2026-04-30:
+
+    From        To          Reason                    Old   New  Change
+    2026-05-11  2026-05-31  earned on unpaid leave  10:50  0:00  -10:50
+                            rounding                              -0:01
+                            in all                               -10:51
+
+| Reason | Old and New are |
+|-|-|
+| `earned` on or after unpaid leave, or with new hours, seniority or both | what those days earn on the terms of the month's first day, and on their own, to the nearest minute |
+| `lost to the cap` | what each formula lost in that month |
+| `expired from` a year | what expired by each formula that night |
+
+Change is what a line adds to the new balance, as against the old, and `rounding` is what the lines
+leave over. A line whose Change is zero is left out.
+
+The review list gains the column `Mainly`. Each line counts under one of `leave`, `hours`,
+`seniority`, `cap`, `expiry` and `rounding`, and `Mainly` is the name whose lines have the lowest sum.
+That isn't always something that cost the employee anything in the end. It can say `leave` for someone
+at the cap, who would have the same balances without that leave.
+
+Two dated lines that count under the same name, and whose Changes are exact opposites, cancel, as when
+the same time just expired a year later. Both are left out, and the rest keep their order. Each line
+cancels only the nearest opposite above it that's still there, so of `-2:00`, `-2:00` and `+2:00`, the
+first stays.
+
+## Exit codes and speed
+
+| Exit code | Meaning |
+|-|-|
+| 0 | The report was printed, even if people are listed for review. |
+| 1 | The old module failed, or gave an answer that can't be right. |
+| 2 | The input is bad, or a part of out/ is missing. |
+| 3 | Some of the output was lost. |
+| 101 | The command crashed, as it does when Python is killed. |
+
+With 3 months of carryover, 10,000 employees with 2.4 million rows take a minute or two, mostly in
+Python. `--explain` adds little to that.
+
+**Carryover that lasts for years makes a run far slower,** because each row between a cause and its
+parting costs a replay. For 200 employees who take 23 single days a year for 10 years, a run took about
+1 second with 3 months of carryover, and 40 seconds or more with 60.
+
 ## What's proved
 
-The proofs start from the events that were read from the file and the old module's answers, and stop
-at the figures, before they're printed. They hold for every run that gets that far, and don't rule
-out a crash.
+The compiler has proved the statements below for every input, apart from the parts that they call
+tested or checked. The proofs start from the events that were read from the file and the old module's
+answers, and stop at the figures, before they're printed. They hold for every run that gets that far,
+and don't rule out a crash.
 
 **Periods**
 - An employee's timeline is in date order, begins with their only hire, and has each of their events
@@ -165,10 +213,10 @@ totals and the carryover are proved to be what those days add up to.
   on every explained run.
 - No two of its lines cancel. A line that nothing cancels is kept as it was, and leaving out the
   others doesn't change the sum under any name, such as `leave` or `hours`.
-- `Mainly` is the name with the lowest sum, or the first of any that tie. It never puts a fall down to
-  something that cost nothing.
+- `Mainly` is the name with the lowest sum, or the first of any that tie. For a fall, the lines under
+  that name add up to less than zero.
 
-Those three rules take the lines as they were found. Finding them, which name each counts under,
+The rules about lines take them as they were found. Finding them, which name each counts under,
 their order, and which of several equal ones stays are only tested.
 
 ## What's tested or checked
@@ -198,4 +246,5 @@ differs. An explained run also checks that rounding is at most a minute for each
 periods, and that the formulas differ in what expired only on a day of expiry. Otherwise it exits
 with 1. That real histories always pass those checks is only tested.
 
-slow/larger.sh tries a larger staff and explains the longest career, which the gate leaves out.
+To check all of this, run `stet prove --thorough` and then `stet test --thorough --scripts`. Those leave
+out slow/larger.sh, which tries a larger staff and explains the longest career. Run `stet build` first.
