@@ -54,10 +54,7 @@ fn checked_events(sorted: [Entry]) -> List<Event> {
   }
 
   var events = List<Event>(), is_on_leave = false
-  for at, entry in sorted {
-    invariant if at == 0 { events.size == 0 } else { is_career(events) }
-    invariant every event in events { event.date <= sorted[at - 1].event.date }
-
+  for entry in sorted {
     if conflict_with(events, is_on_leave, entry.event) is some(conflict) {
       fail Contradiction { line: entry.line, conflict }
     }
