@@ -74,7 +74,7 @@ fn compare_timeline(
           and rules == policy
           and day == as_of
           and old_months.last() == result.totals.by_old
-          and is_first_parting(result.parting, events, old_months, accrued.months)
+          and is_first_parting(result.parting, events, as_of, old_months, accrued.months)
       }
   }
 

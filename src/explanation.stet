@@ -65,6 +65,10 @@ pub fn explain(periods: [Period], policy: Policy, months: [Month]) -> Explanatio
     }
   }
 
+  claim if succeeds and result.agreed_on is some(day) {
+    any at, month in months { month.last == day and is_last_agreement(months, at) }
+  }
+
   last_agreed = months.find_last_where(month => not month.is_apart())
   var lines = List<Line>()
   for month in months[if last_agreed is some(at) { at + 1 } else { 0 }..] {

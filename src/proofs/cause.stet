@@ -6,20 +6,23 @@ part of cause
 pub spec fn is_first_parting(
   found: Parting?,
   events: [Event],
+  as_of: Date,
   by_old: [Totals],
   by_new: [Totals],
 ) -> Bool {
   if events.size == 0 or by_old.size != by_new.size { return false }
   parting = found
     else return every at, totals in by_old { totals.remaining == by_new[at].remaining }
-  agreed = events[0].date.year_month().months_until(parting.month.year_month())
+  month = parting.month.year_month()
+  agreed = events[0].date.year_month().months_until(month)
   0 <= agreed < by_old.size
     and (every at in 0..agreed { by_old[at].remaining == by_new[at].remaining })
     and by_old[agreed].remaining != by_new[agreed].remaining
     and are_figures_of(parting.month.figures.by_old, by_old, agreed)
     and are_figures_of(parting.month.figures.by_new, by_new, agreed)
+    and parting.month.last == (if month == as_of.year_month() { as_of } else { month.last_day() })
     and events.has(parting.cause)
-    and parting.cause.date <= parting.month.year_month().last_day()
+    and parting.cause.date <= parting.month.last
 }
 
 // Says that the cause is new hours or an anniversary on the first day of a leave whose cost may be

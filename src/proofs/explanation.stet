@@ -15,6 +15,15 @@ pub spec fn Explanation.accounts_for(self, difference: Int, period_count: Int) -
     and -period_count <= @rounding <= period_count
 }
 
+// Says that this month closed on equal balances, and that no later one did.
+spec fn is_last_agreement(months: [Month], agreed: Int) -> Bool {
+  every at, month in months {
+    if at >= agreed {
+      (month.figures.by_old.remaining == month.figures.by_new.remaining) == (at == agreed)
+    }
+  }
+}
+
 spec fn share_of(category: Category, lines: [Line]) -> Int {
   lines.sum(line => if category_of(line.reason) == category { gain(line) } else { 0 })
 }
